@@ -1,0 +1,3 @@
+// Arithmetic in finite fields of up to 2^32 elements.
+
+pub module
