@@ -1,0 +1,116 @@
+// The number theory that fields are built on: primes, and arithmetic modulo a whole number.
+
+// The most elements that a field can have. It lets an element's number fit in a u32, and the
+// product of two such numbers in a u64.
+internal const max_size = 1 << 32
+
+// The size of a field or of one of its groups, which is what integers are reduced by.
+internal type Modulus = Int where 1 <= it <= max_size
+
+internal fn is_prime(n: Int) -> Bool {
+  claim result == (n >= 2 and every divisor in 2..n { n % divisor != 0 })
+
+  n >= 2 and smallest_factor(n) == n
+}
+
+// Returns the least divisor of n other than 1, which is always a prime.
+fn smallest_factor(n: Int) -> Int {
+  require n >= 2
+
+  claim 2 <= result <= n and n % result == 0
+  claim every divisor in 2..result { n % divisor != 0 }
+
+  root = n.isqrt()
+  for divisor in 2..root + 1 {
+    if n % divisor == 0 { return divisor }
+  }
+
+  prove every divisor in root + 1..n { n % divisor != 0 } by { no_large_divisor(n, root, divisor) }
+  n
+}
+
+// A divisor above the square root would have a partner below it.
+proof fn no_large_divisor(n: Int, root: Int, divisor: Int) {
+  require 0 <= root < divisor < n, n < (root + 1) * (root + 1)
+  require every small in 2..root + 1 { n % small != 0 }
+
+  claim n % divisor != 0
+
+  if n % divisor == 0 {
+    partner = n / divisor
+    prove n == partner * divisor
+    prove 2 <= partner <= root
+    division_is_unique(n, partner, divisor, 0)
+  }
+}
+
+// Returns the primes whose product is n, in rising order and with repeats.
+internal fn prime_factors(n: Modulus) -> List<Int> {
+  var factors = List<Int>(), rest: Int = n
+  while rest > 1 {
+    decreases rest
+
+    factor = smallest_factor(rest)
+    factors.push(factor)
+    rest /= factor
+  }
+
+  factors
+}
+
+internal fn multiply_mod(a: u32, b: u32, modulus: Modulus) -> u32 {
+  claim result == Int(a) * Int(b) % modulus
+
+  u32(u64(a) * u64(b) % u64(modulus))
+}
+
+// Returns the number that gives 1 when it's multiplied by n, or none if n shares a factor with the
+// modulus. This is the extended Euclidean algorithm.
+internal fn inverse_mod(n: u32, modulus: Modulus) -> u32? {
+  claim if result is some(inverse) {
+    inverse < modulus and Int(n) * Int(inverse) % modulus == 1 % modulus
+  }
+
+  claim if result is none {
+    any divisor in 2..=modulus { n % divisor == 0 and modulus % divisor == 0 }
+  }
+
+  var remainder: Int = modulus, weight = 0
+  var next_remainder = Int(n), next_weight = 1
+  spec var laps = (1, 0)
+  spec var modulus_parts = (1, 0), n_parts = (0, 1)
+  while next_remainder > 0 {
+    invariant remainder >= 1 and next_remainder >= 0
+
+    // Each remainder is its weight times n, give or take a multiple of the modulus.
+    invariant remainder == weight * n + laps.0 * modulus
+    invariant next_remainder == next_weight * n + laps.1 * modulus
+
+    // Both inputs can be rebuilt from the remainders, so the last remainder divides both.
+    invariant modulus == modulus_parts.0 * remainder + modulus_parts.1 * next_remainder
+    invariant n == n_parts.0 * remainder + n_parts.1 * next_remainder
+    decreases next_remainder
+
+    quotient = remainder / next_remainder
+    (remainder, next_remainder) = (next_remainder, remainder % next_remainder)
+    (weight, next_weight) = (next_weight, weight - quotient * next_weight)
+    spec laps = (laps.1, laps.0 - quotient * laps.1)
+    spec modulus_parts = (modulus_parts.0 * quotient + modulus_parts.1, modulus_parts.0)
+    spec n_parts = (n_parts.0 * quotient + n_parts.1, n_parts.0)
+  }
+
+  if remainder > 1 {
+    proof division_is_unique(modulus, remainder, modulus_parts.0, 0)
+    proof division_is_unique(n, remainder, n_parts.0, 0)
+    return none
+  }
+
+  inverse = weight.floor_mod(modulus)
+  spec quotient = -laps.0 - weight.floor_div(modulus) * n
+  prove n * inverse == quotient * modulus + 1
+  prove if modulus > 1 { n * inverse % modulus == 1 } by {
+    division_is_unique(n * inverse, modulus, quotient, 1)
+  }
+
+  u32(inverse)
+}
