@@ -1,0 +1,69 @@
+// Polynomials over GF(p) modulo a fixed monic one, which make a field if that can't be factored.
+//
+// Each polynomial is held as a number whose digits in base p are its coefficients, so over GF(2),
+// x^3 + x + 1 is 0b1011. Nothing here uses a table.
+
+import ./binary_ring { BinaryRing }
+import ./integers { Modulus, multiply_mod }
+import ./odd_ring { OddRing }
+
+internal type Ring {
+  internal readonly prime: Modulus,
+  internal readonly degree: Int,
+  internal readonly size: Modulus,
+  internal readonly tail: u32,  // The number of the modulus without its leading term.
+  internal readonly method: Method,
+} where prime >= 2, degree >= 1, size >= 2, tail < size
+
+internal type Method = integers | binary(BinaryRing) | odd(OddRing)
+
+internal fn Ring.new(prime: Modulus, degree: Int, tail: u32) -> Ring {
+  method: Method = if degree == 1 {
+    :integers
+  } else if prime == 2 {
+    :binary(BinaryRing.new(degree, tail))
+  } else {
+    :odd(OddRing.new(prime, degree, tail))
+  }
+
+  Ring { prime, degree, size: prime.pow(degree), tail, method }
+}
+
+internal fn Ring.add(self, a: u32, b: u32) -> u32 {
+  match @method {
+    :integers => {
+      sum = Int(a) + b
+      u32(if sum >= @size { sum - @size } else { sum })
+    }
+    :binary(_) => a ^ b
+    :odd(ring) => ring.add(a, b)
+  }
+}
+
+internal fn Ring.negate(self, a: u32) -> u32 {
+  match @method {
+    :integers => if a == 0 { 0 } else { u32(@size - a) }
+    :binary(_) => a
+    :odd(ring) => ring.negate(a)
+  }
+}
+
+internal fn Ring.multiply(self, a: u32, b: u32) -> u32 {
+  match @method {
+    :integers => multiply_mod(a, b, @size)
+    :binary(ring) => ring.multiply(a, b)
+    :odd(ring) => ring.multiply(a, b)
+  }
+}
+
+internal fn Ring.power(self, base: u32, exponent: Int) -> u32 {
+  require exponent >= 0
+
+  var power: u32 = 1
+  for place in reverse 0..exponent.bit_width() {
+    power = @multiply(power, power)
+    if (exponent >> place) & 1 == 1 { power = @multiply(power, base) }
+  }
+
+  power
+}
