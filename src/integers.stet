@@ -114,3 +114,14 @@ internal fn inverse_mod(n: u32, modulus: Modulus) -> u32? {
 
   u32(inverse)
 }
+
+// Returns this many of n's digits, starting with the lowest.
+internal fn to_digits(n: u32, base: Modulus, count: Int) -> List<Int> {
+  var digits = List<Int>(), rest = Int(n)
+  for _ in 0..count {
+    digits.push(rest % base)
+    rest /= base
+  }
+
+  digits
+}

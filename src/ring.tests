@@ -1,4 +1,4 @@
-import ./plain { Plain }
+import ../tests/plain { Plain }
 
 fn expect_plain_answers(ring: Ring, a: u32, b: u32) {
   model = Plain { prime: ring.prime, modulus: plain.monic(ring.prime, ring.degree, ring.tail) }

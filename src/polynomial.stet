@@ -1,0 +1,44 @@
+// Polynomials as callers give and receive them.
+
+// A polynomial with integer coefficients. A field reads those modulo its prime, and returns them
+// in the range from 0 to one less than the prime.
+pub type Polynomial {
+  // The constant term comes first, and the last one is never 0.
+  pub readonly coefficients: List<Int>,
+} where coefficients.last() != 0
+
+Polynomial is Equal
+
+// The constant term comes first, so [1, 0, 2] is 2x^2 + 1.
+pub fn Polynomial.new(coefficients: [Int]) -> Polynomial {
+  last = coefficients.find_last_where(coefficient => coefficient != 0) else -1
+  Polynomial { coefficients: copy coefficients[..last + 1] }
+}
+
+// Reads a bit for each coefficient, as standards write them, so 0b1011 is x^3 + x + 1.
+pub fn Polynomial.from_bits(bits: u64) -> Polynomial {
+  Polynomial.new(List.filled_by(bits.bit_width(), place => Int((bits >> place) & 1)))
+}
+
+// The highest power of x, or -1 for the zero polynomial.
+pub fn Polynomial.degree(self) -> Int { @coefficients.size - 1 }
+
+Polynomial is Shown {
+  fn text(self) -> Text {
+    var text = ""
+    for power, coefficient in reverse @coefficients {
+      if coefficient == 0 { continue }
+      if text.is_empty() {
+        if coefficient < 0 { text.add("-") }
+      } else {
+        text.add(if coefficient < 0 { " - " } else { " + " })
+      }
+
+      if power == 0 or coefficient is not (1 | -1) { text.add("{coefficient}".trim_prefix("-")) }
+      if power >= 1 { text.add("x") }
+      if power >= 2 { text.add("^{power}") }
+    }
+
+    if text.is_empty() { "0" } else { text }
+  }
+}
