@@ -2,9 +2,16 @@
 
 pub module
 
+import ./src/element
 import ./src/field
 import ./src/polynomial
 
 pub type Field = field.Field
-pub type FieldError = field.FieldError
+pub type Element = element.Element
+pub type Elements = field.Elements
 pub type Polynomial = polynomial.Polynomial
+
+// The ways that a call can fail.
+pub type FieldError = field.FieldError
+pub type OutOfRange = field.OutOfRange
+pub type DifferentFields = element.DifferentFields

@@ -1,6 +1,7 @@
-// Builds a finite field.
+// Builds a finite field, and names its elements.
 
 import ./arithmetic { Arithmetic }
+import ./element { Element }
 import ./integers { is_prime, max_size, to_digits }
 import ./polynomial { Polynomial }
 import ./primitive { primitive_ring }
@@ -63,5 +64,47 @@ Field is Shown {
   fn text(self) -> Text {
     size = if @degree() == 1 { "{@prime()}" } else { "{@prime()}^{@degree()}" }
     "GF({size}) modulo {@modulus()}"
+  }
+}
+
+// No element has this number.
+pub data OutOfRange { number: Int, size: Int }
+
+OutOfRange is Shown {
+  fn text(self) -> Text {
+    "elements are numbered from 0 to {@size - 1}, so {@number} isn't one"
+  }
+}
+
+// Returns the element whose coefficients are this number's digits in base prime. So in GF(2^8) each
+// byte is an element, and in GF(3^2) the number 7 is 2x + 1.
+pub fn Field.element(self, number: Int) -> Element fails OutOfRange {
+  claim fails == not 0 <= number < @size()
+  claim if succeeds { result.field == self and result.number() == number }
+
+  if not 0 <= number < @size() { fail OutOfRange { number, size: @size() } }
+  Element.of(self, u32(number))
+}
+
+// Returns the sum of n ones, which is n modulo the prime. It may be negative.
+pub fn Field.from_integer(self, n: Int) -> Element { Element.of(self, u32(n.floor_mod(@prime()))) }
+
+pub fn Field.zero(self) -> Element { Element.of(self, 0) }
+pub fn Field.one(self) -> Element { Element.of(self, 1) }
+
+// Of the elements whose powers reach every nonzero value, the one with the smallest number.
+pub fn Field.generator(self) -> Element { Element.of(self, @arithmetic.generator) }
+
+// Goes through all the elements in the order of their numbers, without holding them in memory.
+pub fn Field.elements(self) -> Elements { Elements { field: self, next_number: 0 } }
+
+pub type Elements { field: Field, next_number: Int }
+
+pub Elements is Iterator {
+  fn next(edit self) -> Element? {
+    if @next_number == @field.size() { return none }
+    element = Element.of(@field, u32(@next_number))
+    @next_number += 1
+    element
   }
 }

@@ -1,0 +1,70 @@
+// An element of a finite field, and all that can be done with one.
+
+import ./field { Field }
+import ./integers { to_digits }
+
+// An element knows its field, so it can refuse to combine with one from another.
+pub type Element { pub readonly field: Field, value: u32 } where value < field.size()
+
+// An element of one field was given where one of another was needed.
+pub data DifferentFields { expected: Field, found: Field }
+
+DifferentFields is Shown {
+  fn text(self) -> Text {
+    "expected an element of {@expected}, but found one of {@found}"
+  }
+}
+
+internal fn Element.of(field: Field, value: u32) -> Element { Element { field, value } }
+
+// Returns the element's bare number, as long as it's from the field that the caller works in.
+internal fn Element.value_in(self, expected: Field) -> u32 fails DifferentFields {
+  if @field != expected { fail DifferentFields { expected, found: @field } }
+  @value
+}
+
+// The number whose digits in base prime are the element's coefficients. Field.element undoes this.
+pub fn Element.number(self) -> Int { @value }
+
+// The element as a polynomial in x, starting with the constant term. It has one coefficient for
+// each degree of the field.
+pub fn Element.coefficients(self) -> List<Int> {
+  to_digits(@value, @field.prime(), @field.degree())
+}
+
+pub fn Element.is_zero(self) -> Bool { @value == 0 }
+pub fn Element.is_one(self) -> Bool { @value == 1 }
+
+// Elements of different fields are never equal, even if their numbers are.
+Element is Equal
+
+Element is Shown {
+  fn text(self) -> Text { "{@value}" }
+}
+
+pub fn Element.plus(self, other: Element) -> Element fails DifferentFields {
+  claim fails == (@field != other.field)
+  claim if succeeds { result.field == @field }
+
+  Element.of(@field, @field.arithmetic.add(@value, other.value_in(@field)))
+}
+
+pub fn Element.minus(self, other: Element) -> Element fails DifferentFields {
+  claim fails == (@field != other.field)
+  claim if succeeds { result.field == @field }
+
+  Element.of(@field, @field.arithmetic.subtract(@value, other.value_in(@field)))
+}
+
+pub fn Element.times(self, other: Element) -> Element fails DifferentFields {
+  claim fails == (@field != other.field)
+  claim if succeeds { result.field == @field }
+
+  Element.of(@field, @field.arithmetic.multiply(@value, other.value_in(@field)))
+}
+
+pub fn Element.negated(self) -> Element {
+  claim result.field == @field
+
+  Element.of(@field, @field.arithmetic.negate(@value))
+}
