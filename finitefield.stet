@@ -15,3 +15,4 @@ pub type Polynomial = polynomial.Polynomial
 pub type FieldError = field.FieldError
 pub type OutOfRange = field.OutOfRange
 pub type DifferentFields = element.DifferentFields
+pub type DivisionByZero = element.DivisionByZero

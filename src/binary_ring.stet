@@ -34,6 +34,26 @@ internal fn BinaryRing.multiply(self, a: u32, b: u32) -> u32 {
   u32((product ^ carryless_product(quotient, @tail)) & low_bits)
 }
 
+// Returns none if `a` shares a factor with the modulus. This is the extended Euclidean algorithm,
+// which here cancels one leading term in each step.
+internal fn BinaryRing.inverse(self, a: u32) -> u32? {
+  // Each remainder is equal to its weight times `a`.
+  var remainder = u64(a), weight: u64 = 1
+  var other_remainder = (u64(1) << @degree) | @tail, other_weight: u64 = 0
+  while remainder > 1 {
+    if remainder < other_remainder {
+      swap(edit remainder, edit other_remainder)
+      swap(edit weight, edit other_weight)
+    }
+
+    shift = remainder.bit_width() - other_remainder.bit_width()
+    remainder ^= other_remainder << shift
+    weight ^= other_weight << shift
+  }
+
+  if remainder == 1 { u32(weight) } else { none }
+}
+
 // Multiplies two polynomials by integer multiplication. Each factor is split into four parts that
 // have every fourth bit, which leaves room for the carries, and the masks then drop them.
 inline fn carryless_product(a: u32, b: u32) -> u64 {

@@ -68,3 +68,39 @@ pub fn Element.negated(self) -> Element {
 
   Element.of(@field, @field.arithmetic.negate(@value))
 }
+
+pub data DivisionByZero {}
+
+DivisionByZero is Shown {
+  fn text(self) -> Text { "zero has no inverse" }
+}
+
+pub fn Element.inverse(self) -> Element fails DivisionByZero {
+  claim fails == @is_zero()
+  claim if succeeds { result.field == @field and @times(result).is_one() }
+
+  if @is_zero() { fail DivisionByZero {} }
+  Element.of(@field, @field.arithmetic.inverse(@value))
+}
+
+pub fn Element.divided_by(self, other: Element) -> Element fails DifferentFields | DivisionByZero {
+  claim fails == (@field != other.field or other.is_zero())
+  claim if succeeds { result.field == @field }
+
+  divisor = other.value_in(@field)
+  if divisor == 0 { fail DivisionByZero {} }
+  Element.of(@field, @field.arithmetic.multiply(@value, @field.arithmetic.inverse(divisor)))
+}
+
+// A negative exponent gives a power of the inverse. Anything to the power 0 is one, even zero.
+pub fn Element.power(self, exponent: Int) -> Element fails DivisionByZero {
+  claim fails == (@is_zero() and exponent < 0)
+  claim if succeeds { result.field == @field }
+
+  if not @is_zero() {
+    return Element.of(@field, @field.arithmetic.power(@value, exponent))
+  }
+
+  if exponent < 0 { fail DivisionByZero {} }
+  if exponent == 0 { @field.one() } else { self }
+}

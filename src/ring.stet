@@ -4,7 +4,7 @@
 // x^3 + x + 1 is 0b1011. Nothing here uses a table.
 
 import ./binary_ring { BinaryRing }
-import ./integers { Modulus, multiply_mod }
+import ./integers { Modulus, inverse_mod, multiply_mod }
 import ./odd_ring { OddRing }
 
 internal type Ring {
@@ -66,4 +66,21 @@ internal fn Ring.power(self, base: u32, exponent: Int) -> u32 {
   }
 
   power
+}
+
+// The ring has to be a field.
+internal fn Ring.inverse(self, a: u32) -> u32 {
+  require 0 < a < @size
+
+  claim @multiply(a, result) == 1
+
+  inverse = match @method {
+    :integers => return inverse_mod(a, @size) else panic("a prime has no factors")
+    :binary(ring) => ring.inverse(a) else panic("a field's modulus has no factors")
+    :odd(_) => @power(a, @size - 2)
+  }
+
+  // Those two methods aren't proved, and one more product costs little beside either.
+  if @multiply(a, inverse) != 1 { panic("an element times its inverse is one") }
+  inverse
 }
