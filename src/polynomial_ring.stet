@@ -1,0 +1,83 @@
+// Arithmetic on polynomials whose coefficients are bare numbers from a field.
+//
+// A polynomial is a list that starts with the constant term and never ends in 0, so the zero
+// polynomial is empty.
+
+import ./ring { Ring }
+
+internal data PolynomialRing { field: Ring }
+
+internal fn without_leading_zeros(take polynomial: List<u32>) -> List<u32> {
+  while polynomial.last() == 0 { _ = polynomial.pop() }
+  polynomial
+}
+
+internal fn PolynomialRing.add(self, a: [u32], b: [u32]) -> List<u32> {
+  var sum = copy a
+  sum.grow_to(max(a.size, b.size), 0)
+  for power, coefficient in b { sum[power] = @field.add(sum[power], coefficient) }
+  without_leading_zeros(sum)
+}
+
+internal fn PolynomialRing.multiply(self, a: [u32], b: [u32]) -> List<u32> {
+  var product = List.filled(a.size + b.size, u32(0))
+  for power, coefficient in a { @add_multiple(edit product[power..], b, coefficient) }
+  without_leading_zeros(product)
+}
+
+// Returns the quotient and the remainder.
+internal fn PolynomialRing.divide(self, a: [u32], monic_divisor: [u32]) -> (List<u32>, List<u32>) {
+  require monic_divisor.last() == 1
+
+  degree = monic_divisor.size - 1
+  var rest = copy a, quotient = List.filled(max(a.size - degree, 0), u32(0))
+  for power in reverse 0..quotient.size {
+    quotient[power] = rest[power + degree]
+    @add_multiple(edit rest[power..], monic_divisor, @field.negate(quotient[power]))
+  }
+
+  (quotient, without_leading_zeros(rest))
+}
+
+fn PolynomialRing.add_multiple(self, edit sum: [u32], polynomial: [u32], scale: u32) {
+  if scale == 0 { return }
+  for power, coefficient in polynomial {
+    sum[power] = @field.add(sum[power], @field.multiply(coefficient, scale))
+  }
+}
+
+// Divides a polynomial by its leading coefficient.
+internal fn PolynomialRing.monic(self, polynomial: [u32]) -> List<u32> {
+  require not polynomial.is_empty()
+
+  @multiply(polynomial, [@field.inverse(polynomial[polynomial.size - 1])])
+}
+
+// The greatest common divisor, which is monic.
+internal fn PolynomialRing.gcd(self, monic: [u32], other: [u32]) -> List<u32> {
+  var divisor = copy monic, rest = copy other
+  while not rest.is_empty() {
+    next = @monic(rest)
+    rest = @divide(divisor, next).1
+    divisor = next
+  }
+
+  divisor
+}
+
+internal fn PolynomialRing.power_mod(
+  self,
+  base: [u32],
+  exponent: Int,
+  modulus: [u32],
+) -> List<u32> {
+  require exponent >= 1
+
+  var power: List<u32> = [1]
+  for place in reverse 0..exponent.bit_width() {
+    power = @divide(@multiply(power, power), modulus).1
+    if (exponent >> place) & 1 == 1 { power = @divide(@multiply(power, base), modulus).1 }
+  }
+
+  power
+}
