@@ -4,6 +4,7 @@ pub module
 
 import ./src/element
 import ./src/field
+import ./src/modulus
 import ./src/polynomial
 
 pub type Field = field.Field
@@ -13,6 +14,7 @@ pub type Polynomial = polynomial.Polynomial
 
 // The ways that a call can fail.
 pub type FieldError = field.FieldError
+pub type Factorization = modulus.Factorization
 pub type OutOfRange = field.OutOfRange
 pub type DifferentFields = element.DifferentFields
 pub type DivisionByZero = element.DivisionByZero

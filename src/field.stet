@@ -3,6 +3,7 @@
 import ./arithmetic { Arithmetic }
 import ./element { Element }
 import ./integers { is_prime, max_size, to_digits }
+import ./modulus { Factorization, checked_ring }
 import ./polynomial { Polynomial }
 import ./primitive { primitive_ring }
 
@@ -10,7 +11,12 @@ import ./primitive { primitive_ring }
 pub type Field { internal readonly arithmetic: Frozen<Arithmetic> }
 
 // Why a field couldn't be built.
-pub type FieldError = not_prime(Int) | degree_below_one(Int) | too_large
+pub type FieldError =
+  | not_prime(Int)
+  | degree_below_one(Int)
+  | too_large
+  | wrong_degree(Int, Polynomial)  // The field's degree, and the modulus reduced by the prime.
+  | reducible(Factorization)
 
 FieldError is Shown {
   fn text(self) -> Text {
@@ -18,14 +24,25 @@ FieldError is Shown {
       :not_prime(n) => "{n} isn't a prime"
       :degree_below_one(degree) => "a field's degree has to be at least 1, and not {degree}"
       :too_large => "a field can have at most 2^32 elements"
+      :wrong_degree(degree, modulus) => "the modulus should have degree {degree}, but is {modulus}"
+      :reducible(evidence) => "the modulus can be factored: {evidence}"
     }
   }
 }
 
-// Builds the field that has prime^degree elements.
-pub fn Field.new(prime: Int, degree: Int = 1) -> Field fails FieldError {
+// Builds the field that has prime^degree elements, whose products are reduced by the modulus.
+//
+// The modulus can be any polynomial of that degree that can't be factored. If it's left out, the
+// field gets the first one that has its generator as a root, and always the same one.
+pub fn Field.new(prime: Int, degree: Int = 1, modulus: Polynomial? = none) -> Field
+    fails FieldError {
   check_size(prime, degree)
-  Field { arithmetic: Frozen.of(Arithmetic.new(primitive_ring(prime, degree))) }
+  ring = match modulus {
+    some(given) => checked_ring(prime, degree, given)
+    none => primitive_ring(prime, degree)
+  }
+
+  Field { arithmetic: Frozen.of(Arithmetic.new(ring)) }
 }
 
 fn check_size(prime: Int, degree: Int) {

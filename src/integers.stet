@@ -125,3 +125,10 @@ internal fn to_digits(n: u32, base: Modulus, count: Int) -> List<Int> {
 
   digits
 }
+
+// Returns the number that has these digits, starting with the lowest.
+internal fn from_digits(digits: [u32], base: Modulus) -> u32 {
+  var n = 0
+  for digit in reverse digits { n = n * base + digit }
+  u32(n)
+}

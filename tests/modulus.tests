@@ -1,0 +1,72 @@
+import finitefield { DifferentFields, Field, Polynomial }
+import ./plain
+
+test "the field of AES has its own products and generator" {
+  aes = Field.new(2, 8, Polynomial.from_bits(0x11b))
+  expect aes.modulus() == Polynomial.from_bits(0x11b) and aes.generator().number() == 3
+  expect aes.element(0x53).inverse().number() == 0xca
+}
+
+test "a polynomial that has factors but no roots is refused" {
+  expect Field.new(2, 4, Polynomial.from_bits(0b10101)) fails :reducible(evidence)
+    and "{evidence}" == "x^4 + x^2 + 1 = (x^2 + x + 1)(x^2 + x + 1) modulo 2"
+}
+
+// The counts are Gauss's, for irreducible monic polynomials.
+test "just the irreducible polynomials are accepted, and each refusal has its evidence" {
+  (prime, degree, irreducible_count) =
+    each((2, 1, 2), (2, 6, 9), (2, 8, 30), (3, 4, 18), (7, 2, 21))
+  var accepted = 0
+  for tail in 0..prime.pow(degree) {
+    modulus = Polynomial.new(plain.monic(prime, degree, tail))
+    field = Field.new(prime, degree, modulus) catch :reducible(evidence) {
+      expect evidence.polynomial == modulus and 1 <= evidence.factor.degree() <= degree / 2
+      expect plain.product(evidence.factor.coefficients, evidence.cofactor.coefficients, prime)
+        == modulus.coefficients
+      continue
+    }
+
+    expect field.modulus() == modulus
+    accepted += 1
+  }
+
+  expect accepted == irreducible_count
+}
+
+test "a field's own modulus builds it again" {
+  (prime, degree) = each(plain.shapes)
+  field = Field.new(prime, degree)
+  again = Field.new(prime, degree, field.modulus())
+  expect again == field and again.generator() == field.generator()
+}
+
+test "coefficients are read modulo the prime, and the leading one needn't be 1" {
+  modulus = Polynomial.new(each([-1, 1, 1], [5, 4, 7], [1, 2, 2]))
+  expect Field.new(3, 2, modulus) == Field.new(3, 2, Polynomial.new([2, 1, 1]))
+  expect Field.new(3, 2, Polynomial.new([-2, 0, 2])) fails :reducible(evidence)
+    and plain.product(evidence.factor.coefficients, evidence.cofactor.coefficients, 3) == [1, 0, 2]
+}
+
+test "a modulus of another degree is refused" {
+  expect Field.new(2, 8, Polynomial.from_bits(0x1d)) fails :wrong_degree(8, found)
+    and found.degree() == 4
+  expect Field.new(3, 2, Polynomial.new([1, 1, 3])) fails :wrong_degree(2, found)
+    and found.degree() == 1
+  expect Field.new(3, 1, Polynomial.new([])) fails :wrong_degree(1, _)
+}
+
+test "any coefficients give a field or a reason" (coefficients: [Int; 4]) {
+  field = Field.new(1621, 3, Polynomial.new(coefficients)) catch e {
+    expect e is :reducible(_) | :wrong_degree(3, _)
+    return
+  }
+
+  expect field.generator().power(field.size() - 1).is_one()
+}
+
+test "fields of one size with different polynomials don't combine" {
+  a = Field.new(2, 8).element(2)
+  b = Field.new(2, 8, Polynomial.from_bits(0x11b)).element(2)
+  expect a != b and a.field != b.field
+  expect a.times(b) fails DifferentFields { .. }
+}
