@@ -4,25 +4,51 @@
 import ./integers { Modulus }
 import ./primitive { first_generator }
 import ./ring { Ring }
+import ./tables { Tables, max_table_size }
 
-internal type Arithmetic { internal readonly ring: Ring, internal readonly generator: u32 }
+internal type Arithmetic {
+  internal readonly ring: Ring,
+  internal readonly generator: u32,
+  tables: Tables?,
+}
 
 // The ring has to be a field.
 internal fn Arithmetic.new(ring: Ring) -> Arithmetic {
-  Arithmetic { ring, generator: first_generator(ring) }
+  generator = first_generator(ring)
+  tables = if ring.size <= max_table_size { Tables.new(ring, generator) } else { none }
+  Arithmetic { ring, generator, tables }
 }
 
-internal fn Arithmetic.add(self, a: u32, b: u32) -> u32 { @ring.add(a, b) }
-internal fn Arithmetic.negate(self, a: u32) -> u32 { @ring.negate(a) }
+// Tables only speed up the sums that would otherwise be split into digits.
+internal fn Arithmetic.add(self, a: u32, b: u32) -> u32 {
+  if @ring.method is :odd(_) and @tables is some(tables) {
+    tables.add(a, b)
+  } else {
+    @ring.add(a, b)
+  }
+}
+
+internal fn Arithmetic.negate(self, a: u32) -> u32 {
+  if @ring.method is :odd(_) and @tables is some(tables) {
+    minus_one = u32(@ring.prime - 1)
+    return tables.multiply(a, minus_one)
+  }
+
+  @ring.negate(a)
+}
+
 internal fn Arithmetic.subtract(self, a: u32, b: u32) -> u32 { @add(a, @negate(b)) }
-internal fn Arithmetic.multiply(self, a: u32, b: u32) -> u32 { @ring.multiply(a, b) }
+
+internal fn Arithmetic.multiply(self, a: u32, b: u32) -> u32 {
+  if @tables is some(tables) { tables.multiply(a, b) } else { @ring.multiply(a, b) }
+}
 
 internal fn Arithmetic.inverse(self, a: u32) -> u32 {
   require 0 < a < @ring.size
 
   claim @multiply(a, result) == 1
 
-  @ring.inverse(a)
+  if @tables is some(tables) { tables.inverse(a) } else { @ring.inverse(a) }
 }
 
 // The number of nonzero elements. The powers of each of those repeat after this many steps.
@@ -32,5 +58,6 @@ internal fn Arithmetic.period(self) -> Modulus { @ring.size - 1 }
 internal fn Arithmetic.power(self, base: u32, exponent: Int) -> u32 {
   require base != 0
 
-  @ring.power(base, exponent.floor_mod(@period()))
+  reduced = exponent.floor_mod(@period())
+  if @tables is some(tables) { tables.power(base, reduced) } else { @ring.power(base, reduced) }
 }

@@ -1,0 +1,36 @@
+import random
+import ./primitive { primitive_ring }
+
+fn with_and_without_tables(prime: Int, degree: Int) -> (Arithmetic, Arithmetic) {
+  fast = Arithmetic.new(primitive_ring(prime, degree))
+  expect fast.tables is not none
+  (fast, Arithmetic { ..fast, tables: none })
+}
+
+fn expect_same_answers(fast: Arithmetic, slow: Arithmetic, a: u32, b: u32) {
+  expect fast.add(a, b) == slow.add(a, b) and fast.subtract(a, b) == slow.subtract(a, b)
+  expect fast.multiply(a, b) == slow.multiply(a, b)
+  if a == 0 { return }
+  expect fast.inverse(a) == slow.inverse(a) and fast.power(a, b) == slow.power(a, b)
+}
+
+test "tables change no answer in a small field" {
+  (prime, degree) = each((2, 1), (3, 1), (97, 1), (2, 6), (3, 4), (7, 2))
+  (fast, slow) = with_and_without_tables(prime, degree)
+  for a in 0..fast.ring.size {
+    for b in 0..fast.ring.size { expect_same_answers(fast, slow, u32(a), u32(b)) }
+  }
+}
+
+test "tables change no answer in the largest fields that have them" {
+  (prime, degree) = each((2, 16), (3, 10), (251, 2), (65_521, 1))
+  (fast, slow) = with_and_without_tables(prime, degree)
+  var rng = random.new(1)
+  for _ in 0..200 {
+    expect_same_answers(fast, slow, u32(rng.below(fast.ring.size)), u32(rng.below(fast.ring.size)))
+  }
+
+  // This has the largest logarithm.
+  last = slow.inverse(slow.generator)
+  expect_same_answers(fast, slow, last, last)
+}

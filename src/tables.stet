@@ -1,0 +1,64 @@
+// Lookup tables for a small field. They turn a product into a sum of logarithms.
+
+import ./ring { Ring }
+
+// Up to this size an element fits in a u16, and a field's tables take at most 512 KB.
+internal const max_table_size = 1 << 16
+
+internal type Tables {
+  period: Int,  // The number of nonzero elements.
+  // The generator's powers, twice over, so that a sum of logs needs no reducing.
+  powers: List<u16>,
+  logs: List<u16>,        // Zero has an entry, which is never read.
+  successors: List<u16>,  // One more than each power.
+}
+  where 1 <= period < max_table_size,
+    powers.size == 2 * period and logs.size == period + 1 and successors.size == period,
+    powers[0] == 1,
+    every log in 0..period {
+      1 <= powers[log] <= period
+        and logs[powers[log]] == log
+        and powers[log + period] == powers[log]
+    },
+    every a in 1..logs.size { logs[a] < period and powers[logs[a]] == a }
+
+internal fn Tables.new(ring: Ring, generator: u32) -> Tables {
+  require ring.size <= max_table_size
+
+  var powers = List<u16>(), logs = List.filled(ring.size, u16(0)), successors = List<u16>()
+  var power: u32 = 1
+  for log in 0..ring.size - 1 {
+    powers.push(u16(power))
+    logs[power] = u16(log)
+    successors.push(u16(ring.add(power, 1)))
+    power = ring.multiply(power, generator)
+  }
+
+  Tables { period: ring.size - 1, powers: powers + powers, logs, successors }
+}
+
+// This is Zech's method, which works out a + b as a * (b / a + 1).
+internal fn Tables.add(self, a: u32, b: u32) -> u32 {
+  if a == 0 { return b }
+  if b == 0 { return a }
+  gap = Int(@logs[b]) - @logs[a]
+  @multiply(a, @successors[if gap < 0 { gap + @period } else { gap }])
+}
+
+internal fn Tables.multiply(self, a: u32, b: u32) -> u32 {
+  if a == 0 or b == 0 { 0 } else { @powers[Int(@logs[a]) + @logs[b]] }
+}
+
+internal fn Tables.inverse(self, a: u32) -> u32 {
+  require a != 0
+
+  claim @multiply(a, result) == 1
+
+  @powers[@period - @logs[a]]
+}
+
+internal fn Tables.power(self, base: u32, exponent: Int) -> u32 {
+  require base != 0, 0 <= exponent < max_table_size
+
+  @powers[@logs[base] * exponent % @period]
+}
