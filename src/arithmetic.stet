@@ -1,7 +1,7 @@
 // A field's arithmetic on bare numbers. Nothing here can tell which field a number came from, so
 // callers only get it through Element.
 
-import ./integers { Modulus }
+import ./integers { Modulus, prime_factors }
 import ./primitive { first_generator }
 import ./ring { Ring }
 import ./tables { Tables, max_table_size }
@@ -9,14 +9,15 @@ import ./tables { Tables, max_table_size }
 internal type Arithmetic {
   internal readonly ring: Ring,
   internal readonly generator: u32,
-  tables: Tables?,
+  internal readonly period_factors: List<Int>,  // The primes whose product is `period()`.
+  internal readonly tables: Tables?,
 }
 
 // The ring has to be a field.
 internal fn Arithmetic.new(ring: Ring) -> Arithmetic {
   generator = first_generator(ring)
   tables = if ring.size <= max_table_size { Tables.new(ring, generator) } else { none }
-  Arithmetic { ring, generator, tables }
+  Arithmetic { ring, generator, period_factors: prime_factors(ring.size - 1), tables }
 }
 
 // Tables only speed up the sums that would otherwise be split into digits.
@@ -60,4 +61,11 @@ internal fn Arithmetic.power(self, base: u32, exponent: Int) -> u32 {
 
   reduced = exponent.floor_mod(@period())
   if @tables is some(tables) { tables.power(base, reduced) } else { @ring.power(base, reduced) }
+}
+
+// Returns an element that has exactly this many different powers.
+internal fn Arithmetic.subgroup_generator(self, order: Modulus) -> u32 {
+  require @period() % order == 0
+
+  @power(@generator, @period() / order)
 }

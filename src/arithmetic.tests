@@ -1,4 +1,5 @@
 import random
+import ./logarithms { log }
 import ./primitive { primitive_ring }
 
 fn with_and_without_tables(prime: Int, degree: Int) -> (Arithmetic, Arithmetic) {
@@ -12,6 +13,7 @@ fn expect_same_answers(fast: Arithmetic, slow: Arithmetic, a: u32, b: u32) {
   expect fast.multiply(a, b) == slow.multiply(a, b)
   if a == 0 { return }
   expect fast.inverse(a) == slow.inverse(a) and fast.power(a, b) == slow.power(a, b)
+  if a == b { expect log(fast, a) == log(slow, a) }
 }
 
 test "tables change no answer in a small field" {

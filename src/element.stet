@@ -1,7 +1,8 @@
 // An element of a finite field, and all that can be done with one.
 
 import ./field { Field }
-import ./integers { to_digits }
+import ./integers { divide_mod, to_digits }
+import ./logarithms
 
 // An element knows its field, so it can refuse to combine with one from another.
 pub type Element { pub readonly field: Field, value: u32 } where value < field.size()
@@ -103,4 +104,26 @@ pub fn Element.power(self, exponent: Int) -> Element fails DivisionByZero {
 
   if exponent < 0 { fail DivisionByZero {} }
   if exponent == 0 { @field.one() } else { self }
+}
+
+// The least exponent that takes the field's generator to this element. Zero has none.
+pub fn Element.log(self) -> Int? {
+  claim (result is none) == @is_zero()
+
+  if @is_zero() { none } else { logarithms.log(@field.arithmetic, @value) }
+}
+
+// The least exponent from 0 up that takes the base to this element, or none if no power does.
+pub fn Element.log_base(self, base: Element) -> Int? fails DifferentFields {
+  claim fails == (@field != base.field)
+
+  _ = base.value_in(@field)
+  if @is_one() { return 0 }
+  if self == base { return 1 }
+  divide_mod(try @log(), try base.log(), @field.arithmetic.period())
+}
+
+// The least positive exponent that takes this element to one. Zero has none.
+pub fn Element.order(self) -> Int? {
+  if @is_zero() { none } else { logarithms.order(@field.arithmetic, @value) }
 }

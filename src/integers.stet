@@ -58,6 +58,12 @@ internal fn prime_factors(n: Modulus) -> List<Int> {
   factors
 }
 
+internal fn product_of(factors: [Int]) -> Int {
+  var product = 1
+  for factor in factors { product *= factor }
+  product
+}
+
 internal fn multiply_mod(a: u32, b: u32, modulus: Modulus) -> u32 {
   claim result == Int(a) * Int(b) % modulus
 
@@ -113,6 +119,17 @@ internal fn inverse_mod(n: u32, modulus: Modulus) -> u32? {
   }
 
   u32(inverse)
+}
+
+// Returns the least x from 0 up for which scale * x and the target are equal modulo the modulus.
+internal fn divide_mod(target: Int, scale: Int, modulus: Modulus) -> Int? {
+  require target >= 0, scale >= 0
+
+  shared = scale.gcd(modulus)
+  if target % shared != 0 { return none }
+  cycle = modulus / shared
+  inverse = inverse_mod(u32(scale / shared % cycle), cycle) else panic("the gcd was divided out")
+  Int(multiply_mod(u32(target / shared % cycle), inverse, cycle))
 }
 
 // Returns this many of n's digits, starting with the lowest.

@@ -34,3 +34,15 @@ test "a number has an inverse exactly if it shares no factor with the modulus" (
     none => expect Int(n).gcd(modulus) > 1
   }
 }
+
+test "a congruence's least solution is the one that a search finds" {
+  for modulus in 1..=12 {
+    for scale in 0..30 {
+      for target in 0..30 {
+        searched =
+          List.filled_by(modulus, x => x).first_where(x => (scale * x - target) % modulus == 0)
+        expect divide_mod(target, scale, modulus) == searched
+      }
+    }
+  }
+}

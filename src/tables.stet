@@ -62,3 +62,9 @@ internal fn Tables.power(self, base: u32, exponent: Int) -> u32 {
 
   @powers[@logs[base] * exponent % @period]
 }
+
+internal fn Tables.log(self, a: u32) -> Int {
+  require a != 0
+
+  @logs[a]
+}

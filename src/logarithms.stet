@@ -1,0 +1,67 @@
+// Logarithms and orders of a field's nonzero elements.
+
+import ./arithmetic { Arithmetic }
+import ./integers { product_of }
+
+// Returns the least exponent that takes the generator to `a`.
+internal fn log(field: Arithmetic, a: u32) -> Int {
+  if field.tables is some(tables) {
+    tables.log(a)
+  } else {
+    subgroup_log(field, a, field.period_factors)
+  }
+}
+
+// Returns the log of a member of the subgroup whose order has these prime factors. The base is that
+// subgroup's generator, which is the field's to the power of period / order.
+//
+// This is the method of Pohlig and Hellman. Each factor gives one digit of the log, in mixed radix.
+internal fn subgroup_log(field: Arithmetic, a: u32, factors: [Int]) -> Int {
+  order = product_of(factors)
+  base = field.subgroup_generator(order)
+
+  // `a` is always `rest` times base^found, and the log of `rest` is a multiple of `place`.
+  var found = 0, place = 1, rest = a
+  for factor in factors {
+    digit = search(field, field.power(rest, order / place / factor), factor)
+    found += digit * place
+    rest = field.multiply(rest, field.power(base, -digit * place))
+    place *= factor
+  }
+
+  found
+}
+
+// Finds a log in the subgroup of this order by baby steps and giant steps, in time and memory that
+// grow as the order's square root.
+fn search(field: Arithmetic, a: u32, order: Int) -> Int {
+  if a == 1 { return 0 }
+  base = field.subgroup_generator(order)
+  stride = (order - 1).isqrt() + 1
+
+  var baby_steps = Map<u32, Int>(), power: u32 = 1
+  for exponent in 0..stride {
+    if power == a { return exponent }
+    baby_steps[power] = exponent
+    power = field.multiply(power, base)
+  }
+
+  giant_step = field.inverse(power)
+  var rest = a
+  for strides in 1..stride {
+    rest = field.multiply(rest, giant_step)
+    if baby_steps.get(rest) is some(exponent) { return strides * stride + exponent }
+  }
+
+  panic("a member of a subgroup is a power of its generator")
+}
+
+// Returns the least positive exponent that takes `a` to one.
+internal fn order(field: Arithmetic, a: u32) -> Int {
+  var exponent: Int = field.period()
+  for factor in field.period_factors {
+    if field.power(a, exponent / factor) == 1 { exponent /= factor }
+  }
+
+  exponent
+}
