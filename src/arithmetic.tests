@@ -1,6 +1,7 @@
 import random
 import ./logarithms { log }
 import ./primitive { primitive_ring }
+import ./roots { one_root }
 
 fn with_and_without_tables(prime: Int, degree: Int) -> (Arithmetic, Arithmetic) {
   fast = Arithmetic.new(primitive_ring(prime, degree))
@@ -14,6 +15,7 @@ fn expect_same_answers(fast: Arithmetic, slow: Arithmetic, a: u32, b: u32) {
   if a == 0 { return }
   expect fast.inverse(a) == slow.inverse(a) and fast.power(a, b) == slow.power(a, b)
   if a == b { expect log(fast, a) == log(slow, a) }
+  if 1 <= b <= 4 { expect one_root(fast, a, b) == one_root(slow, a, b) }
 }
 
 test "tables change no answer in a small field" {

@@ -3,6 +3,7 @@
 import ./field { Field }
 import ./integers { divide_mod, to_digits }
 import ./logarithms
+import ./roots { all_roots, one_root }
 
 // An element knows its field, so it can refuse to combine with one from another.
 pub type Element { pub readonly field: Field, value: u32 } where value < field.size()
@@ -126,4 +127,31 @@ pub fn Element.log_base(self, base: Element) -> Int? fails DifferentFields {
 // The least positive exponent that takes this element to one. Zero has none.
 pub fn Element.order(self) -> Int? {
   if @is_zero() { none } else { logarithms.order(@field.arithmetic, @value) }
+}
+
+// Of the elements whose square is this one, the one with the smaller number. The other is its
+// negation. Returns none if this isn't a square.
+pub fn Element.square_root(self) -> Element? {
+  root = try @root(2)
+  Element.of(@field, min(root.value, root.negated().value))
+}
+
+// An element whose power by this index is this one, or none if there isn't any. If there are
+// several, which one it returns is arbitrary but doesn't vary.
+pub fn Element.root(self, index: Int) -> Element? {
+  require index >= 1
+
+  claim if result is some(root) { root.power(index) == self }
+
+  if @is_zero() { return self }
+  Element.of(@field, try one_root(@field.arithmetic, @value, index))
+}
+
+// All the elements whose power by this index is this one, in the order of their numbers. There can
+// be as many as the index.
+pub fn Element.roots(self, index: Int) -> List<Element> {
+  require index >= 1
+
+  if @is_zero() { return [self] }
+  all_roots(@field.arithmetic, @value, index).map(root => Element.of(@field, root))
 }

@@ -1,0 +1,56 @@
+import finitefield { Field }
+import ./samples { field_of_any_size, nonzero_elements, small_field }
+
+test "the roots in a small field are the ones that a search finds" {
+  field = small_field()
+  for a in field.elements() {
+    expect a.square_root() == field.elements().first_where(root => root.times(root) == a)
+    for index in 1..=field.size() + 2 {
+      searched = field.elements().filter(root => root.power(index) == a)
+      expect a.roots(index) == searched
+      match a.root(index) {
+        some(root) => expect searched.has(root)
+        none => expect searched.is_empty()
+      }
+    }
+  }
+}
+
+test "a square has a root in a field of any size, and a non-square has none" {
+  field = field_of_any_size()
+  for a in nonzero_elements(field, 4) {
+    square = a.times(a)
+    expect square.square_root()?.number() == min(a.number(), a.negated().number())
+    expect (square.times(field.generator()).square_root() is none) == (field.prime() != 2)
+  }
+}
+
+test "an element is among the roots of its power, in a field of any size" {
+  field = field_of_any_size()
+  for a in nonzero_elements(field, 1) {
+    for index in [1, 3, 20, 257, 1 << 62] {
+      power = a.power(index)
+      expect (try power.root(index)).power(index) == power
+      if index < 1000 {
+        roots = power.roots(index)
+        expect roots.has(a) and roots.size == index.gcd(field.size() - 1)
+      }
+    }
+  }
+}
+
+// One less than this prime is 3 * 2^30, which is the worst case for a square root.
+test "a square root is found where the period is nearly all twos" {
+  field = Field.new(3_221_225_473)
+  for a in nonzero_elements(field, 20) {
+    expect a.times(a).square_root()?.number() == min(a.number(), a.negated().number())
+  }
+}
+
+test "one root is found at once, even where there are billions" {
+  field = Field.new(4_294_967_087)
+  index = (field.size() - 1) / 2
+  minus_one = field.from_integer(-1)
+  expect (try minus_one.root(index)).power(index) == minus_one
+  expect field.generator().root(index) is none
+}
