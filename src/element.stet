@@ -1,8 +1,10 @@
 // An element of a finite field, and all that can be done with one.
 
+import ./conjugates { minimal_polynomial }
 import ./field { Field }
 import ./integers { divide_mod, to_digits }
 import ./logarithms
+import ./polynomial { Polynomial }
 import ./roots { all_roots, one_root }
 
 // An element knows its field, so it can refuse to combine with one from another.
@@ -154,4 +156,10 @@ pub fn Element.roots(self, index: Int) -> List<Element> {
 
   if @is_zero() { return [self] }
   all_roots(@field.arithmetic, @value, index).map(root => Element.of(@field, root))
+}
+
+// The monic polynomial over GF(prime) of the lowest degree that has this element as a root.
+// Embedding.minimal_polynomial gives the one over another subfield.
+pub fn Element.minimal_polynomial(self) -> Polynomial {
+  Polynomial.from_residues(minimal_polynomial(@field.arithmetic, @value, @field.prime()))
 }

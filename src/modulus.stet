@@ -44,7 +44,7 @@ fn is_product(whole: Polynomial, a: Polynomial, b: Polynomial, prime: Int) -> Bo
 internal fn checked_ring(prime: Modulus, degree: Int, modulus: Polynomial) -> Ring
     fails FieldError {
   given = without_leading_zeros(modulus.coefficients.map(n => u32(n.floor_mod(prime))))
-  if given.size - 1 != degree { fail :wrong_degree(degree, to_polynomial(given)) }
+  if given.size - 1 != degree { fail :wrong_degree(degree, Polynomial.from_residues(given)) }
 
   // A constant multiple of a polynomial defines the same field.
   polynomials = PolynomialRing { field: Ring.new(prime, 1, 0) }
@@ -52,15 +52,11 @@ internal fn checked_ring(prime: Modulus, degree: Int, modulus: Polynomial) -> Ri
   if smallest_factor(polynomials, monic) is some(factor) {
     fail :reducible(Factorization {
       prime,
-      polynomial: to_polynomial(given),
-      factor: to_polynomial(factor),
-      cofactor: to_polynomial(polynomials.divide(given, factor).0),
+      polynomial: Polynomial.from_residues(given),
+      factor: Polynomial.from_residues(factor),
+      cofactor: Polynomial.from_residues(polynomials.divide(given, factor).0),
     })
   }
 
   Ring.new(prime, degree, from_digits(monic[..degree], prime))
-}
-
-fn to_polynomial(coefficients: [u32]) -> Polynomial {
-  Polynomial.new(coefficients.map(n => Int(n)))
 }

@@ -1,5 +1,7 @@
 // Polynomials as callers give and receive them.
 
+import ./element { Element }
+
 // A polynomial with integer coefficients. A field reads those modulo its prime, and returns them
 // in the range from 0 to one less than the prime.
 pub type Polynomial {
@@ -20,8 +22,24 @@ pub fn Polynomial.from_bits(bits: u64) -> Polynomial {
   Polynomial.new(List.filled_by(bits.bit_width(), place => Int((bits >> place) & 1)))
 }
 
+internal fn Polynomial.from_residues(residues: [u32]) -> Polynomial {
+  Polynomial.new(residues.map(residue => Int(residue)))
+}
+
 // The highest power of x, or -1 for the zero polynomial.
 pub fn Polynomial.degree(self) -> Int { @coefficients.size - 1 }
+
+// The polynomial's value at x, with each coefficient read modulo the prime of x's field.
+pub fn Polynomial.at(self, x: Element) -> Element {
+  var value = x.field.zero()
+  for coefficient in reverse @coefficients {
+    value = value.times(x).plus(x.field.from_integer(coefficient)) catch _ {
+      panic("all of these are in x's field")
+    }
+  }
+
+  value
+}
 
 Polynomial is Shown {
   fn text(self) -> Text {
