@@ -3,6 +3,7 @@
 pub module
 
 import ./src/element
+import ./src/embedding
 import ./src/field
 import ./src/modulus
 import ./src/polynomial
@@ -10,6 +11,7 @@ import ./src/polynomial
 pub type Field = field.Field
 pub type Element = element.Element
 pub type Elements = field.Elements
+pub type Embedding = embedding.Embedding
 pub type Polynomial = polynomial.Polynomial
 
 // The ways that a call can fail.
@@ -18,3 +20,4 @@ pub type Factorization = modulus.Factorization
 pub type OutOfRange = field.OutOfRange
 pub type DifferentFields = element.DifferentFields
 pub type DivisionByZero = element.DivisionByZero
+pub type NotASubfield = embedding.NotASubfield

@@ -1,0 +1,86 @@
+// Maps from a subfield into a field that contains it.
+
+import ./conjugates { conjugates }
+import ./element { DifferentFields, Element }
+import ./factoring { one_factor }
+import ./field { Field }
+import ./polynomial_ring { PolynomialRing }
+
+// A map that keeps sums and products. It's the only way for an element to change fields.
+pub type Embedding {
+  pub readonly source: Field,
+  pub readonly target: Field,
+  basis: List<u32>,  // Where 1, x, x^2 and so on go. The map is linear, so that decides the rest.
+} where basis.size == source.degree()
+
+// A field only fits inside one that has the same prime, and whose degree is a multiple of its own.
+pub data NotASubfield { source: Field, target: Field }
+
+NotASubfield is Shown {
+  fn text(self) -> Text { "{@source} doesn't fit inside {@target}" }
+}
+
+// Finds a map from the source into the target. Between two fields of one size, that converts from
+// one modulus to another.
+//
+// There are as many such maps as the source has degrees, one for each root of its modulus in the
+// target. This one sends x to the root that has the smallest number.
+pub fn Embedding.new(source: Field, target: Field) -> Embedding fails NotASubfield {
+  claim fails == (source.prime() != target.prime() or target.degree() % source.degree() != 0)
+  claim if succeeds { result.source == source and result.target == target }
+
+  if source.prime() != target.prime() or target.degree() % source.degree() != 0 {
+    fail NotASubfield { source, target }
+  }
+
+  root = smallest_root_of_modulus(source, target)
+  var basis = List<u32>(), power: u32 = 1
+  for _ in 0..source.degree() {
+    basis.push(power)
+    power = target.arithmetic.multiply(power, root)
+  }
+
+  Embedding { source, target, basis }
+}
+
+fn smallest_root_of_modulus(source: Field, target: Field) -> u32 {
+  // The coefficients are constants, which have the same numbers in both fields.
+  modulus = source.modulus().coefficients.map(coefficient => u32(coefficient))
+  linear_factor = one_factor(PolynomialRing { field: target.arithmetic.ring }, modulus, 1)
+  root = target.arithmetic.negate(linear_factor[0])
+  conjugates(target.arithmetic, root, target.prime()).min()
+    else panic("a root is its own conjugate")
+}
+
+// Returns the element of the target that stands for this element of the source.
+pub fn Embedding.apply(self, element: Element) -> Element fails DifferentFields {
+  claim fails == (element.field != @source)
+  claim if succeeds { result.field == @target }
+
+  Element.of(@target, @image_of(element.value_in(@source)))
+}
+
+fn Embedding.image_of(self, value: u32) -> u32 {
+  var rest = Int(value), image: u32 = 0
+  for basis_image in @basis {
+    coefficient = u32(rest % @source.prime())
+    image = @target.arithmetic.add(image, @target.arithmetic.multiply(basis_image, coefficient))
+    rest /= @source.prime()
+  }
+
+  image
+}
+
+// Returns the map that applies this one and then the next. That can differ from what Embedding.new
+// finds between the same two fields, so use this to keep a tower of fields consistent.
+pub fn Embedding.then(self, next: Embedding) -> Embedding fails DifferentFields {
+  claim fails == (@target != next.source)
+  claim if succeeds { result.source == @source and result.target == next.target }
+
+  if @target != next.source {
+    fail DifferentFields { expected: next.source, found: @target }
+  }
+
+  basis = @basis.map(image => next.image_of(image))
+  Embedding { source: @source, target: next.target, basis }
+}

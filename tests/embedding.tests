@@ -1,0 +1,75 @@
+import finitefield { DifferentFields, Element, Embedding, Field, NotASubfield, Polynomial }
+import ./samples { nonzero_elements, small_field }
+
+fn small_embedding() -> Embedding {
+  (prime, degree, multiple) =
+    each((2, 1, 3), (7, 1, 2), (2, 2, 4), (2, 3, 6), (2, 4, 8), (3, 2, 4), (5, 2, 2))
+  Embedding.new(Field.new(prime, degree), Field.new(prime, multiple))
+}
+
+fn large_embedding() -> Embedding {
+  (source, target) = match each(0..6) {
+    0 => (Field.new(2, 8), Field.new(2, 32))
+    1 => (Field.new(2, 32, Polynomial.from_bits(0x1_04c1_1db7)), Field.new(2, 32))
+    2 => (Field.new(3, 5), Field.new(3, 20))
+    3 => (Field.new(65_521), Field.new(65_521, 2))
+    4 => (Field.new(65_521, 2, Polynomial.new([-17, 0, 1])), Field.new(65_521, 2))
+    else => (Field.new(4_294_967_291, 1, Polynomial.new([0, 1])), Field.new(4_294_967_291))
+  }
+
+  Embedding.new(source, target)
+}
+
+fn expect_arithmetic_kept(map: Embedding, a: Element, b: Element) {
+  expect map.apply(a.plus(b)) == map.apply(a).plus(map.apply(b))
+  expect map.apply(a.times(b)) == map.apply(a).times(map.apply(b))
+  expect (map.apply(a) == map.apply(b)) == (a == b)
+}
+
+test "a map between small fields keeps every sum and product" {
+  map = small_embedding()
+  expect map.apply(map.source.one()) == map.target.one()
+  for a in map.source.elements() {
+    for b in map.source.elements() { expect_arithmetic_kept(map, a, b) }
+  }
+}
+
+test "a map between large fields keeps sums and products" {
+  map = large_embedding()
+  expect map.apply(map.source.one()) == map.target.one()
+  elements = nonzero_elements(map.source, 4)
+  for a in elements {
+    for b in elements { expect_arithmetic_kept(map, a, b) }
+  }
+}
+
+test "x goes to the smallest root of the modulus" {
+  aes = Field.new(2, 8, Polynomial.from_bits(0x11b))
+  target = Field.new(2, 8)
+  smallest = target.elements().first_where(root => aes.modulus().at(root).is_zero())
+  expect Embedding.new(aes, target).apply(aes.element(2)) == smallest
+}
+
+test "a field's map into itself changes nothing" {
+  field = small_field()
+  map = Embedding.new(field, field)
+  expect field.elements().all(a => map.apply(a) == a)
+}
+
+test "a field that doesn't fit is refused" {
+  source = each(Field.new(2, 3), Field.new(2, 8), Field.new(3))
+  expect Embedding.new(source, Field.new(2, 4)) fails NotASubfield { .. }
+}
+
+test "a map only takes elements of its source" {
+  map = Embedding.new(Field.new(2, 2), Field.new(2, 4))
+  expect map.apply(map.target.one()) fails DifferentFields { .. }
+  expect map.then(map) fails DifferentFields { .. }
+}
+
+test "a joined map does what its two parts do" {
+  first = Embedding.new(Field.new(2, 3), Field.new(2, 6))
+  second = Embedding.new(first.target, Field.new(2, 12))
+  both = first.then(second)
+  expect first.source.elements().all(a => both.apply(a) == second.apply(first.apply(a)))
+}
