@@ -1,9 +1,10 @@
 // Maps from a subfield into a field that contains it.
 
-import ./conjugates { conjugates }
+import ./conjugates { conjugates, minimal_polynomial }
 import ./element { DifferentFields, Element }
 import ./factoring { one_factor }
 import ./field { Field }
+import ./integers { to_digits }
 import ./polynomial_ring { PolynomialRing }
 
 // A map that keeps sums and products. It's the only way for an element to change fields.
@@ -11,7 +12,12 @@ pub type Embedding {
   pub readonly source: Field,
   pub readonly target: Field,
   basis: List<u32>,  // Where 1, x, x^2 and so on go. The map is linear, so that decides the rest.
+  rows: List<Row>,   // The same map in echelon form, for going back.
 } where basis.size == source.degree()
+
+// A number in the source and its image. The image has the digit 1 at the pivot, which is a power of
+// the prime, and the images of later rows have 0 there.
+data Row { origin: u32, image: u32, pivot: Int }
 
 // A field only fits inside one that has the same prime, and whose degree is a multiple of its own.
 pub data NotASubfield { source: Field, target: Field }
@@ -40,7 +46,41 @@ pub fn Embedding.new(source: Field, target: Field) -> Embedding fails NotASubfie
     power = target.arithmetic.multiply(power, root)
   }
 
-  Embedding { source, target, basis }
+  Embedding.from_basis(source, target, basis)
+}
+
+fn Embedding.from_basis(source: Field, target: Field, basis: [u32]) -> Embedding {
+  prime = source.prime()
+  var embedding = Embedding { source, target, basis: copy basis, rows: [] }
+  for power, basis_image in basis {
+    (explained, image) = embedding.eliminate(basis_image)
+    origin = source.arithmetic.subtract(u32(prime.pow(power)), explained)
+    place = to_digits(image, prime, target.degree()).find_where(digit => digit != 0)
+      else panic("the images of a basis are independent")
+
+    pivot = prime.pow(place)
+    scale = source.arithmetic.inverse(u32(Int(image) / pivot % prime))
+    embedding.rows.push(Row {
+      origin: source.arithmetic.multiply(origin, scale),
+      image: target.arithmetic.multiply(image, scale),
+      pivot,
+    })
+  }
+
+  embedding
+}
+
+// Splits a number in the target into the image of one in the source, and what's left over. Returns
+// the number in the source and the leftover.
+fn Embedding.eliminate(self, value: u32) -> (u32, u32) {
+  var origin: u32 = 0, rest = value
+  for row in @rows {
+    digit = u32(Int(rest) / row.pivot % @source.prime())
+    origin = @source.arithmetic.add(origin, @source.arithmetic.multiply(row.origin, digit))
+    rest = @target.arithmetic.subtract(rest, @target.arithmetic.multiply(row.image, digit))
+  }
+
+  (origin, rest)
 }
 
 fn smallest_root_of_modulus(source: Field, target: Field) -> u32 {
@@ -71,6 +111,29 @@ fn Embedding.image_of(self, value: u32) -> u32 {
   image
 }
 
+// Undoes `apply`. Returns none for an element of the target that's outside the subfield.
+pub fn Embedding.preimage(self, element: Element) -> Element? fails DifferentFields {
+  claim fails == (element.field != @target)
+  claim if succeeds and result is some(origin) { origin.field == @source }
+
+  Element.of(@source, try @origin_of(element.value_in(@target)))
+}
+
+fn Embedding.origin_of(self, value: u32) -> u32? {
+  (origin, rest) = @eliminate(value)
+  if rest == 0 { origin } else { none }
+}
+
+// The monic polynomial over the source of the lowest degree that has this element of the target as
+// a root. Its coefficients are elements of the source, starting with the constant term.
+pub fn Embedding.minimal_polynomial(self, element: Element) -> List<Element> fails DifferentFields {
+  claim fails == (element.field != @target)
+
+  minimal_polynomial(@target.arithmetic, element.value_in(@target), @source.size()).map(value => {
+    Element.of(@source, @origin_of(value) else panic("its coefficients are in the subfield"))
+  })
+}
+
 // Returns the map that applies this one and then the next. That can differ from what Embedding.new
 // finds between the same two fields, so use this to keep a tower of fields consistent.
 pub fn Embedding.then(self, next: Embedding) -> Embedding fails DifferentFields {
@@ -82,5 +145,5 @@ pub fn Embedding.then(self, next: Embedding) -> Embedding fails DifferentFields 
   }
 
   basis = @basis.map(image => next.image_of(image))
-  Embedding { source: @source, target: next.target, basis }
+  Embedding.from_basis(@source, next.target, basis)
 }

@@ -61,9 +61,11 @@ test "a field that doesn't fit is refused" {
   expect Embedding.new(source, Field.new(2, 4)) fails NotASubfield { .. }
 }
 
-test "a map only takes elements of its source" {
+test "a map refuses an element from the wrong end" {
   map = Embedding.new(Field.new(2, 2), Field.new(2, 4))
   expect map.apply(map.target.one()) fails DifferentFields { .. }
+  expect map.preimage(map.source.one()) fails DifferentFields { .. }
+  expect map.minimal_polynomial(map.source.one()) fails DifferentFields { .. }
   expect map.then(map) fails DifferentFields { .. }
 }
 
@@ -72,4 +74,32 @@ test "a joined map does what its two parts do" {
   second = Embedding.new(first.target, Field.new(2, 12))
   both = first.then(second)
   expect first.source.elements().all(a => both.apply(a) == second.apply(first.apply(a)))
+  expect first.source.elements().all(a => both.preimage(both.apply(a)) == a)
+}
+
+test "every preimage in a small field is the one that a search finds" {
+  map = small_embedding()
+  for b in map.target.elements() {
+    expect map.preimage(b) == map.source.elements().first_where(a => map.apply(a) == b)
+  }
+}
+
+test "a preimage undoes a map between large fields" {
+  map = large_embedding()
+  for a in nonzero_elements(map.source, 4) { expect map.preimage(map.apply(a)) == a }
+  expect (map.preimage(map.target.generator()) is none) == (map.source.size() < map.target.size())
+}
+
+test "a minimal polynomial over a subfield has the element as a root, and the lowest degree" {
+  map = if each(true, false) { small_embedding() } else { large_embedding() }
+  for a in nonzero_elements(map.target, 6) + [map.target.zero()] {
+    coefficients = map.minimal_polynomial(a)
+    var value = map.target.zero()
+    for coefficient in reverse coefficients { value = value.times(a).plus(map.apply(coefficient)) }
+    expect value.is_zero() and coefficients.last() == map.source.one()
+
+    // The element and the subfield together make a field whose degree is the lcm of theirs.
+    own_degree = a.minimal_polynomial().degree()
+    expect coefficients.size - 1 == own_degree / own_degree.gcd(map.source.degree())
+  }
 }
