@@ -36,6 +36,10 @@ FieldError is Shown {
 // field gets the first one that has its generator as a root, and always the same one.
 pub fn Field.new(prime: Int, degree: Int = 1, modulus: Polynomial? = none) -> Field
     fails FieldError {
+  claim if succeeds {
+    is_prime(prime) and result.prime() == prime and result.degree() == degree
+  }
+
   check_size(prime, degree)
   ring = match modulus {
     some(given) => checked_ring(prime, degree, given)

@@ -70,3 +70,17 @@ test "fields of one size with different polynomials don't combine" {
   expect a != b and a.field != b.field
   expect a.times(b) fails DifferentFields { .. }
 }
+
+test "two fields are the same exactly if their primes and polynomials are" {
+  var fields = List<Field>()
+  for (prime, degree) in [(2, 1), (2, 2), (2, 3), (2, 4), (3, 1), (3, 2), (5, 1)] {
+    for tail in 0..prime.pow(degree) {
+      modulus = Polynomial.new(plain.monic(prime, degree, tail))
+      fields.push(Field.new(prime, degree, modulus) catch :reducible(_) { continue })
+    }
+  }
+
+  for i, a in fields {
+    for j, b in fields { expect (a == b) == (i == j) }
+  }
+}
