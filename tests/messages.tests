@@ -1,0 +1,31 @@
+import finitefield { Embedding, Field, Polynomial }
+
+fn refusal(prime: Int, degree: Int, bits: u64) -> Text {
+  _ = Field.new(prime, degree, Polynomial.from_bits(bits)) catch e { return "{e}" }
+  "accepted"
+}
+
+test refusal {
+  4, 2, 0b111 => "4 isn't a prime"
+  2, 0, 0b1   => "a field's degree has to be at least 1, and not 0"
+  2, 33, 0b1  => "a field can have at most 2^32 elements"
+  2, 3, 0b111 => "the modulus should have degree 3, but is x^2 + x + 1"
+  2, 2, 0b101 => "the modulus can be factored: x^2 + 1 = (x + 1)(x + 1) modulo 2"
+}
+
+fn message<E: Shown>(call: fn() fails E) -> Text {
+  call() catch e { return "{e}" }
+  "no failure"
+}
+
+test "a failure says what went wrong" {
+  four = Field.new(2, 2)
+  three = Field.new(3)
+  expect message(() => { _ = four.element(4) })
+    == "elements are numbered from 0 to 3, so 4 isn't one"
+  expect message(() => { _ = four.zero().inverse() }) == "zero has no inverse"
+  expect message(() => { _ = four.one().plus(three.one()) })
+    == "expected an element of GF(2^2) modulo x^2 + x + 1, but found one of GF(3) modulo x + 1"
+  expect message(() => { _ = Embedding.new(three, four) })
+    == "GF(3) modulo x + 1 doesn't fit inside GF(2^2) modulo x^2 + x + 1"
+}
