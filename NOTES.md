@@ -16,3 +16,17 @@
 5. A root, raised to its index, gives the element back. If a root exists, it's found.
 6. A map from a subfield keeps sums and products, and never sends two elements to one.
 7. Lookup tables change how fast an answer comes, and never the answer.
+
+## Other rules
+- A supplied polynomial is divided by its leading coefficient, so `modulus()` is always monic. It
+  needn't be primitive. If its degree, modulo the prime, isn't the field's, it's refused.
+- The factor in a refusal is monic and has the lowest degree of any. If there are several, the
+  choice is arbitrary but doesn't vary.
+- "The first primitive polynomial" goes by the number that its coefficients make in base prime. For
+  a prime field it's x - g instead, where g is the least primitive root.
+- Prime fields with different polynomials of degree 1 are different fields, as in any other degree.
+- Elements of different fields are never equal, and comparing them isn't a failure.
+- Zero to the power 0 is one. So to base zero, the log of one is 0 and the log of zero is 1.
+- `Embedding.new` sends x to the root of the source's modulus that has the smallest number, so a
+  field's map into itself changes nothing.
+- A size above 2^32 is refused as too large, whether or not its base is a prime.

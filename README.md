@@ -1,2 +1,89 @@
 # finitefield
-Arithmetic in finite fields of up to 2^32 elements, as a Stet package.
+Arithmetic in finite fields of up to 2^32 elements, for error-correcting codes and experiment designs. Name a prime and a degree, and optionally the polynomial that products are reduced by. The package checks or finds that polynomial, finds a generator, and builds lookup tables if the field has at most 65,536 elements.
+
+Add it to a Stet program with `stet add PATH/TO/THIS/FOLDER local/finitefield`, and then:
+
+```stet
+import local/finitefield { Embedding, Field, Polynomial }
+
+fn main() {
+  // The field of AES. Field.new(2, 8) would find a polynomial by itself.
+  field = Field.new(2, 8, Polynomial.from_bits(0x11b))
+  a = field.element(0x53)
+  Console.print("{a.inverse()} {a.times(a.inverse())}")  // 202 1
+  Console.print("{a.minimal_polynomial()}")  // x^8 + x^6 + x^5 + x^4 + x^2 + x + 1
+  if a.log() is some(log) { Console.print("{field.generator()}^{log} = {a}") }  // 3^48 = 83
+  if a.square_root() is some(root) { Console.print("{root.power(2)}") }  // 83
+
+  // An element of GF(16) has to be mapped into the field before it can be used there.
+  subfield = Field.new(2, 4)
+  map = Embedding.new(subfield, field)
+  Console.print("{map.apply(subfield.element(2)).plus(a)}")  // 15
+
+  // Coefficients start with the constant term, so this is x^2 + 1.
+  _ = Field.new(5, 2, Polynomial.new([1, 0, 1])) catch :reducible(evidence) {
+    Console.print("{evidence}")  // x^2 + 1 = (x + 2)(x + 3) modulo 5
+    return
+  }
+}
+```
+
+demo/main.stet repairs a damaged message with a Reed-Solomon code, and prints orthogonal Latin squares. Build it with `stet build demo/main.stet -o tmp/demo`.
+
+## The calls
+An element is a polynomial in x, and its *number* has those coefficients as digits in base prime. So each byte is an element of GF(2^8), and in GF(3^2) the number 7 is 2x + 1. An element prints as its number. A `?` marks a result that can be none.
+
+| Field | |
+|-|-|
+| `Field.new(prime, degree = 1, modulus = none)` | Builds a field, or fails with a `FieldError`. Its case `:reducible(evidence)` has `evidence.factor` and `evidence.cofactor`. |
+| `prime()`, `degree()`, `size()`, `modulus()` | Describe the field. |
+| `element(number)` | Fails with `OutOfRange` unless the number is from 0 to `size() - 1`. |
+| `zero()`, `one()`, `from_integer(n)` | The last is the sum of n ones, and n may be negative. |
+| `generator()` | The first element whose powers reach every nonzero one. |
+| `elements()` | An iterator over them all, by number. |
+
+| Element | |
+|-|-|
+| `field`, `number()`, `coefficients()`, `is_zero()`, `is_one()` | Describe the element. Use its number as the key of a Map. |
+| `plus(b)`, `minus(b)`, `times(b)`, `divided_by(b)`, `negated()` | Fail with `DifferentFields` if b is from another field. |
+| `inverse()`, `power(n)` | n may be negative. Inverting or dividing by zero fails with `DivisionByZero`. |
+| `log()?`, `log_base(b)?` | The least exponent that takes the generator, or b, to this element. |
+| `order()?` | The least positive exponent that takes this element to one. |
+| `square_root()?` | The square root that has the smaller number. |
+| `root(k)?`, `roots(k)` | One kth root, or a list of them all. A k below 1 panics. |
+| `minimal_polynomial()` | Its minimal polynomial over GF(prime). |
+
+| Embedding | |
+|-|-|
+| `Embedding.new(source, target)` | Finds a map from a subfield, or between two fields of one size. Fails with `NotASubfield` if there's none. |
+| `apply(a)`, `preimage(b)?` | Go from the source to the target, and back. |
+| `minimal_polynomial(b)` | The coefficients of b's minimal polynomial over the source. |
+| `then(next)` | Joins two maps. Use it for a tower of fields, since a map that's found directly may be a different one. |
+
+A `Polynomial` has integer coefficients, which a field reads modulo its prime. Make one with `Polynomial.new(coefficients)` or `Polynomial.from_bits(bits)`, and read it with `coefficients`, `degree()` and `at(element)`.
+
+Two fields are the same if they have the same prime and modulus. The modulus that the package finds is the first primitive one, such as 0x11d for GF(2^8). It isn't always the Conway polynomial that GAP and Sage use, so pass theirs if you exchange numbers with them.
+
+## Speed
+These are rough times from bench/main.stet. They depend on the operands, so don't use this package for secrets.
+
+| Field | Build | Product | Inverse | Square root | Log |
+|-|-:|-:|-:|-:|-:|
+| GF(2^8) | 40 µs | 3 ns | 2 ns | 120 ns | 10 ns |
+| GF(3^10) | 20 ms | 6 ns | 5 ns | 400 ns | 10 ns |
+| GF(4,294,967,087) | 0.4 ms | 4 ns | 100 ns | 1.4 µs | 1.2 ms |
+| GF(2^31) | 0.3 ms | 33 ns | 150 ns | 1.8 µs | 4 ms |
+| GF(3^20) | 7 ms | 700 ns | 32 µs | 300 µs | 1 ms |
+
+## What's proved, checked and tested
+**Proved,** for every call that returns:
+- A call that combines two elements fails if their fields aren't equal, and so does a map that's given an element of the wrong field. That `==` on fields tells the right ones apart is only tested.
+- `inverse` fails just for zero, and otherwise its result `times` the element is one. With tables, that follows from a check of the tables when they're built. In a larger prime field, Euclid's algorithm is proved. In other large fields, the product is checked on every call. That `times` is the field's true product is only tested.
+- A field has the prime and degree that were asked for, and that prime really is one.
+
+**Checked at run time,** with a panic if the package were wrong:
+- A refused polynomial's two factors multiply back to it, and neither is a constant.
+- A field's generator has as many powers as the field has nonzero elements, which is impossible if its polynomial has a factor.
+- What `root` returns, raised to the index, is the element.
+
+**Only tested:** everything else. Sums and products are compared with a plain model, tables with direct arithmetic, and refusals with trial division. Logs, roots, minimal polynomials and maps are tried on every element of some small fields, and on samples from the largest. A script builds all 6,948 sizes of field that have degree 2 or more, and tries an element of each.

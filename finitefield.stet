@@ -1,4 +1,5 @@
-// Arithmetic in finite fields of up to 2^32 elements.
+// Arithmetic in finite fields of up to 2^32 elements. Start with Field.new, and see README.md for
+// an example. The types are defined in src/.
 
 pub module
 
