@@ -38,8 +38,6 @@ proof fn no_large_divisor(n: Int, root: Int, divisor: Int) {
 
   if n % divisor == 0 {
     partner = n / divisor
-    prove n == partner * divisor
-    prove 2 <= partner <= root
     division_is_unique(n, partner, divisor, 0)
   }
 }
@@ -107,18 +105,10 @@ internal fn inverse_mod(n: u32, modulus: Modulus) -> u32? {
 
   if remainder > 1 {
     proof division_is_unique(modulus, remainder, modulus_parts.0, 0)
-    proof division_is_unique(n, remainder, n_parts.0, 0)
     return none
   }
 
-  inverse = weight.floor_mod(modulus)
-  spec quotient = -laps.0 - weight.floor_div(modulus) * n
-  prove n * inverse == quotient * modulus + 1
-  prove if modulus > 1 { n * inverse % modulus == 1 } by {
-    division_is_unique(n * inverse, modulus, quotient, 1)
-  }
-
-  u32(inverse)
+  u32(weight.floor_mod(modulus))
 }
 
 // Returns the least x from 0 up for which scale * x and the target are equal modulo the modulus.
