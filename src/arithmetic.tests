@@ -3,8 +3,8 @@ import ./logarithms { log }
 import ./primitive { primitive_ring }
 import ./roots { one_root }
 
-fn with_and_without_tables(prime: Int, degree: Int) -> (Arithmetic, Arithmetic) {
-  fast = Arithmetic.new(primitive_ring(prime, degree))
+fn with_and_without_tables(ring: Ring) -> (Arithmetic, Arithmetic) {
+  fast = Arithmetic.new(ring)
   expect fast.tables is not none
   (fast, Arithmetic { ..fast, tables: none })
 }
@@ -18,17 +18,28 @@ fn expect_same_answers(fast: Arithmetic, slow: Arithmetic, a: u32, b: u32) {
   if 1 <= b <= 4 { expect one_root(fast, a, b) == one_root(slow, a, b) }
 }
 
-test "tables change no answer in a small field" {
-  (prime, degree) = each((2, 1), (3, 1), (97, 1), (2, 6), (3, 4), (7, 2))
-  (fast, slow) = with_and_without_tables(prime, degree)
+fn expect_all_the_same_answers(fast: Arithmetic, slow: Arithmetic) {
   for a in 0..fast.ring.size {
     for b in 0..fast.ring.size { expect_same_answers(fast, slow, u32(a), u32(b)) }
   }
 }
 
+test "tables change no answer in a small field" {
+  (prime, degree) = each((2, 1), (3, 1), (97, 1), (2, 6), (3, 4), (7, 2))
+  (fast, slow) = with_and_without_tables(primitive_ring(prime, degree))
+  expect_all_the_same_answers(fast, slow)
+}
+
+test "tables change no answer where x isn't the generator" {
+  (prime, degree, tail) = each((2, 6, 0b1001), (3, 3, 8), (7, 2, 1))
+  (fast, slow) = with_and_without_tables(Ring.new(prime, degree, u32(tail)))
+  expect fast.generator != prime
+  expect_all_the_same_answers(fast, slow)
+}
+
 test "tables change no answer in the largest fields that have them" {
   (prime, degree) = each((2, 16), (3, 10), (251, 2), (65_521, 1))
-  (fast, slow) = with_and_without_tables(prime, degree)
+  (fast, slow) = with_and_without_tables(primitive_ring(prime, degree))
   var rng = random.new(1)
   for _ in 0..200 {
     expect_same_answers(fast, slow, u32(rng.below(fast.ring.size)), u32(rng.below(fast.ring.size)))

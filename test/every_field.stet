@@ -1,5 +1,6 @@
 // Builds every field that the package allows whose degree is 2 or more, and the prime fields below
-// 2^12 and just below 2^32. It puts a random element of each through every operation.
+// 2^12 and just below 2^32. It puts a random element of each through every operation, and does the
+// same under a supplied modulus.
 
 import finitefield { Element, Embedding, Field }
 import random
@@ -12,6 +13,7 @@ fn confirm(holds: Bool, rule: Str, a: Element) {
 
 fn try_element(a: Element) {
   field = a.field
+  confirm(field.generator().order() == field.size() - 1, "generator", a)
   confirm(a.times(a.inverse()).is_one(), "inverse", a)
   confirm(a.log() is some(log) and field.generator().power(log) == a, "log", a)
   confirm(a.order() is some(order) and a.power(order).is_one(), "order", a)
@@ -41,6 +43,12 @@ fn try_field(prime: Int, degree: Int, edit rng: random.Rng) -> Bool {
   }
 
   try_element(field.element(1 + rng.below(field.size() - 1)))
+
+  // A square doesn't generate a field of odd size, and nor does a cube if 3 divides the period. So
+  // this modulus is seldom primitive.
+  modulus = field.generator().power(6).minimal_polynomial()
+  supplied = Field.new(prime, modulus.degree(), modulus)
+  try_element(supplied.element(1 + rng.below(supplied.size() - 1)))
   true
 }
 

@@ -40,6 +40,17 @@ test "the generator is the first element whose powers reach every nonzero one" {
   expect first == field.generator()
 }
 
+test "the generator is the first element of full order, in a field of any size" {
+  field = field_of_any_size()
+  model = model_of(field)
+  generator = field.generator().number()
+  expect model.order(generator) == field.size() - 1
+
+  // Constants only generate a prime field, and there can be too many of them to try.
+  start = if field.degree() == 1 { 1 } else { field.prime() }
+  for earlier in start..generator { expect (try model.order(earlier)) < field.size() - 1 }
+}
+
 test "an element's number holds its coefficients" {
   field = Field.new(3, 2)
   expect field.element(7).coefficients() == [1, 2] and field.zero().coefficients() == [0, 0]

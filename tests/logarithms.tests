@@ -1,6 +1,6 @@
 import finitefield { DifferentFields, Element, Field }
 import random
-import ./samples { field_of_any_size, nonzero_elements, small_field }
+import ./samples { field_of_any_size, model_of, nonzero_elements, small_field }
 
 // Multiplies by the base until it reaches the target.
 fn counted_log(target: Element, base: Element) -> Int? {
@@ -38,6 +38,19 @@ test "a log undoes a power in a field of any size" {
   for exponent in [0, period / 2, period - 1, rng.below(period), rng.below(period)] {
     a = field.generator().power(exponent)
     expect a.log() == exponent and a.order() == period / period.gcd(exponent)
+  }
+}
+
+test "any element has a log, and the plain model's order, in a field of any size" {
+  field = field_of_any_size()
+  model = model_of(field)
+
+  // In an extension field, the number that's equal to the prime stands for x.
+  for a in nonzero_elements(field, 1) + [field.element(min(field.prime(), field.size() - 1))] {
+    log = try a.log()
+    expect 0 <= log < field.size() - 1
+      and model.power(field.generator().number(), log) == a.number()
+    expect a.order() == model.order(a.number())
   }
 }
 

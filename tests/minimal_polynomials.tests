@@ -32,9 +32,14 @@ test "every minimal polynomial in a small field is the one that a search finds" 
   }
 }
 
+test "a modulus that the package finds is its generator's minimal polynomial" {
+  (prime, degree) = each(plain.shapes)
+  field = Field.new(prime, degree)
+  expect field.generator().minimal_polynomial() == field.modulus()
+}
+
 test "an element is a root of its minimal polynomial, in a field of any size" {
   field = field_of_any_size()
-  expect field.generator().minimal_polynomial() == field.modulus()
   for a in nonzero_elements(field, 2) {
     polynomial = a.minimal_polynomial()
     expect polynomial.at(a).is_zero() and field.degree() % polynomial.degree() == 0

@@ -7,6 +7,13 @@ test "the field of AES has its own products and generator" {
   expect aes.element(0x53).inverse().number() == 0xca
 }
 
+test "a field without tables has its own generator too" {
+  field = Field.new(65_521, 2, Polynomial.new([-17, 0, 1]))
+  expect field.generator().number() == 65_533
+  a = field.element(65_522)
+  expect field.generator().power(try a.log()) == a
+}
+
 test "a polynomial that has factors but no roots is refused" {
   expect Field.new(2, 4, Polynomial.from_bits(0b10101)) fails :reducible(evidence)
     and "{evidence}" == "x^4 + x^2 + 1 = (x^2 + x + 1)(x^2 + x + 1) modulo 2"

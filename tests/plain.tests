@@ -15,6 +15,24 @@ pub fn Plain.multiply(self, a: Int, b: Int) -> Int {
   number(remainder(whole, @modulus, @prime), @prime)
 }
 
+pub fn Plain.power(self, base: Int, exponent: Int) -> Int {
+  if exponent == 0 { return 1 }
+  half = @power(base, exponent / 2)
+  @multiply(@multiply(half, half), if exponent % 2 == 1 { base } else { 1 })
+}
+
+// The least positive exponent that takes a nonzero element of a field to one. It has to divide the
+// number of nonzero elements, so this tries each divisor of that.
+pub fn Plain.order(self, a: Int) -> Int? {
+  period = @prime.pow(@modulus.size - 1) - 1
+  var divisors = List<Int>()
+  for low in 1..=period.isqrt() {
+    if period % low == 0 { divisors.extend([low, period / low]) }
+  }
+
+  divisors.sorted().first_where(divisor => @power(a, divisor) == 1)
+}
+
 pub fn digits(n: Int, base: Int, count: Int) -> List<Int> {
   var found = List<Int>(), rest = n
   for _ in 0..count {

@@ -1,6 +1,6 @@
 // The fields and elements that the other tests try.
 
-import finitefield { Element, Field }
+import finitefield { Element, Field, Polynomial }
 import random
 import ./plain { Plain }
 
@@ -16,14 +16,49 @@ pub const small_shapes: List<(Int, Int)> = [
   (5, 2),
 ]
 
+// Moduli that can't be factored, but whose roots don't generate their fields. Each is given by its
+// prime, its degree and the number of its lower terms.
+const small_non_primitive: List<(Int, Int, Int)> = [
+  (7, 1, 0),       // x
+  (2, 4, 0b1111),  // x^4 + x^3 + x^2 + x + 1
+  (3, 2, 1),       // x^2 + 1
+  (3, 3, 8),       // x^3 + 2x + 2
+]
+
+// Only the first of these fields has tables.
+const large_non_primitive: List<(Int, Int, Int)> = [
+  (2, 8, 0x1b),         // x^8 + x^4 + x^3 + x + 1
+  (65_537, 1, 65_536),  // x - 1
+  (2, 18, 0x201),       // x^18 + x^9 + 1, where x has only 27 powers
+  (2, 32, 0x8d),        // x^32 + x^7 + x^3 + x^2 + 1
+  (3, 11, 11),          // x^11 + x^2 + 2
+  (3, 20, 34),          // x^20 + x^3 + 2x + 1
+  (1621, 3, 1619),      // x^3 - 2
+  (65_521, 2, 65_504),  // x^2 - 17
+]
+
+pub fn field_modulo(prime: Int, degree: Int, tail: Int) -> Field {
+  Field.new(prime, degree, Polynomial.new(plain.monic(prime, degree, tail)))
+}
+
 pub fn small_field() -> Field {
-  (prime, degree) = each(small_shapes)
-  Field.new(prime, degree)
+  if each(true, false) { default_field(small_shapes) } else { supplied_field(small_non_primitive) }
 }
 
 pub fn field_of_any_size() -> Field {
-  (prime, degree) = each(plain.shapes)
+  if each(true, false) { default_field(plain.shapes) } else { supplied_field(large_non_primitive) }
+}
+
+fn default_field(shapes: [(Int, Int)]) -> Field {
+  (prime, degree) = each(shapes)
   Field.new(prime, degree)
+}
+
+fn supplied_field(moduli: [(Int, Int, Int)]) -> Field {
+  (prime, degree, tail) = each(moduli)
+  field = field_modulo(prime, degree, tail)
+  expect not field.modulus().at(field.generator()).is_zero()
+  field
 }
 
 // Returns some nonzero elements, including the first and the last.
