@@ -1,5 +1,5 @@
 import finitefield { DifferentFields, Element, Embedding, Field, NotASubfield, Polynomial }
-import ./samples { nonzero_elements, small_field }
+import ./samples { every_field, field_modulo, nonzero_elements, small_field }
 
 fn small_embedding() -> Embedding {
   (prime, degree, multiple) =
@@ -8,12 +8,14 @@ fn small_embedding() -> Embedding {
 }
 
 fn large_embedding() -> Embedding {
-  (source, target) = match each(0..6) {
+  (source, target) = match each(0..8) {
     0 => (Field.new(2, 8), Field.new(2, 32))
     1 => (Field.new(2, 32, Polynomial.from_bits(0x1_04c1_1db7)), Field.new(2, 32))
     2 => (Field.new(3, 5), Field.new(3, 20))
     3 => (Field.new(65_521), Field.new(65_521, 2))
     4 => (Field.new(65_521, 2, Polynomial.new([-17, 0, 1])), Field.new(65_521, 2))
+    5 => (Field.new(3, 4), field_modulo(3, 20, 34))
+    6 => (Field.new(2, 6), field_modulo(2, 18, 0x201))
     else => (Field.new(4_294_967_291, 1, Polynomial.new([0, 1])), Field.new(4_294_967_291))
   }
 
@@ -50,6 +52,37 @@ test "x goes to the smallest root of the modulus" {
   expect Embedding.new(aes, target).apply(aes.element(2)) == smallest
 }
 
+test "x goes to the smallest root of every modulus of a small field" {
+  (prime, degree, multiple) = each((2, 2, 6), (2, 4, 4), (3, 2, 6), (3, 3, 3), (5, 2, 4), (7, 2, 2))
+  target = Field.new(prime, multiple)
+  for source in every_field(prime, degree) {
+    modulus = source.modulus()
+    smallest = target.elements().first_where(root => modulus.at(root).is_zero())
+    expect Embedding.new(source, target).apply(source.element(prime)) == smallest
+  }
+}
+
+test "x goes to 130 from GF(3^2) into GF(3^6)" {
+  map = Embedding.new(Field.new(3, 2), Field.new(3, 6))
+  expect map.apply(map.source.element(3)).number() == 130
+}
+
+test "x goes to the smallest root of the modulus in a large field" {
+  map = large_embedding()
+  if map.source.degree() == 1 { return }
+  image = map.apply(map.source.element(map.source.prime()))
+
+  // Raising a root to the prime gives another, and there are only as many as the degree.
+  var roots = Set<Int>(), root = image
+  for _ in 0..map.source.degree() {
+    expect map.source.modulus().at(root).is_zero() and image.number() <= root.number()
+    roots.add(root.number())
+    root = root.power(map.source.prime())
+  }
+
+  expect roots.size == map.source.degree()
+}
+
 test "a field's map into itself changes nothing" {
   field = small_field()
   map = Embedding.new(field, field)
@@ -69,12 +102,39 @@ test "a map refuses an element from the wrong end" {
   expect map.then(map) fails DifferentFields { .. }
 }
 
-test "a joined map does what its two parts do" {
-  first = Embedding.new(Field.new(2, 3), Field.new(2, 6))
-  second = Embedding.new(first.target, Field.new(2, 12))
+// Returns whether the joined map differs from the one that's found directly.
+fn expect_joined(bottom: Field, middle: Field, top: Field) -> Bool {
+  first = Embedding.new(bottom, middle)
+  second = Embedding.new(middle, top)
   both = first.then(second)
-  expect first.source.elements().all(a => both.apply(a) == second.apply(first.apply(a)))
-  expect first.source.elements().all(a => both.preimage(both.apply(a)) == a)
+  expect bottom.elements().all(a => both.apply(a) == second.apply(first.apply(a)))
+  expect bottom.elements().all(a => both.preimage(both.apply(a)) == a)
+
+  direct = Embedding.new(bottom, top)
+  bottom.elements().any(a => both.apply(a) != direct.apply(a))
+}
+
+test "a joined map does what its two parts do" {
+  _ = expect_joined(Field.new(2, 3), Field.new(2, 6), Field.new(2, 12))
+}
+
+test "a joined map does what its two parts do, even where the direct map doesn't" {
+  (prime, low, middle, high) =
+    each((2, 2, 4, 8), (2, 3, 6, 12), (2, 2, 6, 18), (3, 2, 4, 4), (5, 2, 4, 4))
+  bottom = Field.new(prime, low)
+  top = Field.new(prime, high)
+  var differing = 0
+  for field in every_field(prime, middle) { differing += Int(expect_joined(bottom, field, top)) }
+
+  // Otherwise these towers couldn't tell the two maps apart.
+  expect differing > 0
+}
+
+test "from GF(4) to GF(256), x goes to 215 through GF(16) and to 214 directly" {
+  (bottom, middle, top) = (Field.new(2, 2), Field.new(2, 4), Field.new(2, 8))
+  x = bottom.element(2)
+  expect Embedding.new(bottom, middle).then(Embedding.new(middle, top)).apply(x).number() == 215
+  expect Embedding.new(bottom, top).apply(x).number() == 214
 }
 
 test "every preimage in a small field is the one that a search finds" {

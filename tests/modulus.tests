@@ -1,5 +1,6 @@
 import finitefield { DifferentFields, Field, Polynomial }
 import ./plain
+import ./samples { every_field }
 
 test "the field of AES has its own products and generator" {
   aes = Field.new(2, 8, Polynomial.from_bits(0x11b))
@@ -81,10 +82,7 @@ test "fields of one size with different polynomials don't combine" {
 test "two fields are the same exactly if their primes and polynomials are" {
   var fields = List<Field>()
   for (prime, degree) in [(2, 1), (2, 2), (2, 3), (2, 4), (3, 1), (3, 2), (5, 1)] {
-    for tail in 0..prime.pow(degree) {
-      modulus = Polynomial.new(plain.monic(prime, degree, tail))
-      fields.push(Field.new(prime, degree, modulus) catch :reducible(_) { continue })
-    }
+    fields.append(every_field(prime, degree))
   }
 
   for i, a in fields {

@@ -41,6 +41,16 @@ pub fn field_modulo(prime: Int, degree: Int, tail: Int) -> Field {
   Field.new(prime, degree, Polynomial.new(plain.monic(prime, degree, tail)))
 }
 
+// Returns a field for each monic polynomial of this degree that's accepted.
+pub fn every_field(prime: Int, degree: Int) -> List<Field> {
+  var fields = List<Field>()
+  for tail in 0..prime.pow(degree) {
+    fields.push(field_modulo(prime, degree, tail) catch :reducible(_) { continue })
+  }
+
+  fields
+}
+
 pub fn small_field() -> Field {
   if each(true, false) { default_field(small_shapes) } else { supplied_field(small_non_primitive) }
 }
