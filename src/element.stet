@@ -1,8 +1,9 @@
 // An element of a finite field, and all that can be done with one.
 
 import ./conjugates { minimal_polynomial }
+import ./digits { to_digits }
 import ./field { Field }
-import ./integers { divide_mod, to_digits }
+import ./integers { divide_mod }
 import ./logarithms
 import ./polynomial { Polynomial }
 import ./roots { all_roots, one_root }
@@ -41,6 +42,14 @@ pub fn Element.is_one(self) -> Bool { @value == 1 }
 
 // Elements of different fields are never equal, even if their numbers are.
 Element is Equal
+
+// Other claims compare fields and elements with `==`, so this says what that means to a caller.
+pub proof fn equality_goes_by_prime_and_modulus(a: Element, b: Element) {
+  spec same_field = a.field.prime() == b.field.prime() and a.field.modulus() == b.field.modulus()
+
+  claim (a.field == b.field) == same_field
+  claim (a == b) == (same_field and a.number() == b.number())
+}
 
 Element is Shown {
   fn text(self) -> Text { "{@value}" }

@@ -1,10 +1,10 @@
 // Maps from a subfield into a field that contains it.
 
 import ./conjugates { conjugates, minimal_polynomial }
+import ./digits { to_digits }
 import ./element { DifferentFields, Element }
 import ./factoring { one_factor }
 import ./field { Field }
-import ./integers { to_digits }
 import ./polynomial_ring { PolynomialRing }
 
 // A map that keeps sums and products. It's the only way for an element to change fields.

@@ -1,8 +1,9 @@
 // Builds a finite field, and names its elements.
 
 import ./arithmetic { Arithmetic }
+import ./digits { digit, digits_decide, to_digits }
 import ./element { Element }
-import ./integers { is_prime, max_size, to_digits }
+import ./integers { is_prime, max_size }
 import ./modulus { Factorization, checked_ring }
 import ./polynomial { Polynomial }
 import ./primitive { primitive_ring }
@@ -69,12 +70,23 @@ pub fn Field.size(self) -> Int { @arithmetic.ring.size }
 
 // The polynomial that products are reduced by. Its leading coefficient is 1.
 pub fn Field.modulus(self) -> Polynomial {
+  claim result.degree() == @degree() and result.coefficients[@degree()] == 1
+  claim every place in 0..@degree() {
+    result.coefficients[place] == digit(@arithmetic.ring.tail, @prime(), place)
+  }
+
   Polynomial.new(to_digits(@arithmetic.ring.tail, @prime(), @degree()) + [1])
 }
 
 // Two fields are the same if they have the same prime and modulus, wherever they were built.
 Field is Equal {
   fn equals(self, other: Self) -> Bool {
+    claim result == (@prime() == other.prime() and @modulus() == other.modulus())
+
+    proof if @prime() == other.prime() and @degree() == other.degree() {
+      digits_decide(@arithmetic.ring.tail, other.arithmetic.ring.tail, @prime(), @degree())
+    }
+
     @prime() == other.prime()
       and @degree() == other.degree()
       and @arithmetic.ring.tail == other.arithmetic.ring.tail

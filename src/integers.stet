@@ -121,21 +121,3 @@ internal fn divide_mod(target: Int, scale: Int, modulus: Modulus) -> Int? {
   inverse = inverse_mod(u32(scale / shared % cycle), cycle) else panic("the gcd was divided out")
   Int(multiply_mod(u32(target / shared % cycle), inverse, cycle))
 }
-
-// Returns this many of n's digits, starting with the lowest.
-internal fn to_digits(n: u32, base: Modulus, count: Int) -> List<Int> {
-  var digits = List<Int>(), rest = Int(n)
-  for _ in 0..count {
-    digits.push(rest % base)
-    rest /= base
-  }
-
-  digits
-}
-
-// Returns the number that has these digits, starting with the lowest.
-internal fn from_digits(digits: [u32], base: Modulus) -> u32 {
-  var n = 0
-  for digit in reverse digits { n = n * base + digit }
-  u32(n)
-}

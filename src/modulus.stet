@@ -1,8 +1,9 @@
 // Checks a defining polynomial that a caller has supplied.
 
+import ./digits { from_digits }
 import ./factoring { smallest_factor }
 import ./field { FieldError }
-import ./integers { Modulus, from_digits }
+import ./integers { Modulus }
 import ./polynomial { Polynomial }
 import ./polynomial_ring { PolynomialRing, without_leading_zeros }
 import ./ring { Ring }

@@ -13,6 +13,8 @@ Polynomial is Equal
 
 // The constant term comes first, so [1, 0, 2] is 2x^2 + 1.
 pub fn Polynomial.new(coefficients: [Int]) -> Polynomial {
+  claim if coefficients.last() != 0 { result.coefficients == coefficients }
+
   last = coefficients.find_last_where(coefficient => coefficient != 0) else -1
   Polynomial { coefficients: copy coefficients[..last + 1] }
 }

@@ -14,6 +14,7 @@ internal type Ring {
   internal readonly tail: u32,  // The number of the modulus without its leading term.
   internal readonly method: Method,
 } where prime >= 2, degree >= 1, size >= 2, tail < size
+  claim @size == @prime.power(@degree)
 
 internal type Method = integers | binary(BinaryRing) | odd(OddRing)
 

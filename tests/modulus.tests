@@ -79,6 +79,13 @@ test "fields of one size with different polynomials don't combine" {
   expect a.times(b) fails DifferentFields { .. }
 }
 
+test "fields whose moduli differ only in their high terms don't combine" {
+  a = Field.new(2, 20, Polynomial.from_bits(0x12_0001)).element(2)
+  b = Field.new(2, 20, Polynomial.from_bits(0x1d_0001)).element(2)
+  expect a != b and a.field != b.field
+  expect a.times(b) fails DifferentFields { .. }
+}
+
 test "two fields are the same exactly if their primes and polynomials are" {
   var fields = List<Field>()
   for (prime, degree) in [(2, 1), (2, 2), (2, 3), (2, 4), (3, 1), (3, 2), (5, 1)] {

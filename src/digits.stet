@@ -1,0 +1,77 @@
+// A number's digits, which are the coefficients of the polynomial that it stands for.
+
+import ./integers { Modulus }
+
+// The lowest digit has the place 0.
+internal spec fn digit(n: Int, base: Int, place: Int) -> Int {
+  opaque
+
+  require n >= 0, base >= 1
+
+  claim 0 <= result < base
+
+  n / base.power(place) % base
+}
+
+// Returns this many of n's digits, starting with the lowest.
+internal fn to_digits(n: u32, base: Modulus, count: Int) -> List<Int> {
+  claim result.size == max(count, 0)
+  claim every place in 0..count { result[place] == digit(n, base, place) }
+
+  var digits = List<Int>(), rest = Int(n)
+  for place in 0..count {
+    invariant digits.size == place and rest == n / base.power(place)
+    invariant every lower in 0..place { digits[lower] == digit(n, base, lower) }
+
+    proof next_digit(n, base, place)
+    digits.push(rest % base)
+    rest /= base
+  }
+
+  digits
+}
+
+// Returns the number that has these digits, starting with the lowest.
+internal fn from_digits(digits: [u32], base: Modulus) -> u32 {
+  var n = 0
+  for digit in reverse digits { n = n * base + digit }
+  u32(n)
+}
+
+// What's left of n at one place splits into the digit there, and what's left at the next.
+internal proof fn next_digit(n: Int, base: Int, place: Int) {
+  require n >= 0, base >= 1, place >= 0
+
+  rest = n / base.power(place)
+  claim rest >= 0 and digit(n, base, place) == rest % base
+  claim n / base.power(place + 1) == rest / base
+
+  unit = base.power(place)
+  unfold digit(n, base, place)
+  prove rest % base * unit <= (base - 1) * unit
+  division_is_unique(n, base * unit, rest / base, rest % base * unit + n % unit)
+}
+
+internal proof fn digits_decide(a: Int, b: Int, base: Int, count: Int) {
+  require base >= 1, count >= 0, 0 <= a < base.power(count), 0 <= b < base.power(count)
+
+  claim if every place in 0..count { digit(a, base, place) == digit(b, base, place) } { a == b }
+
+  if every place in 0..count { digit(a, base, place) == digit(b, base, place) } {
+    equal_from_the_top(a, b, base, count, 0)
+  }
+}
+
+proof fn equal_from_the_top(a: Int, b: Int, base: Int, count: Int, from: Int) {
+  require base >= 1, 0 <= from <= count, 0 <= a < base.power(count), 0 <= b < base.power(count)
+  require every place in 0..count { digit(a, base, place) == digit(b, base, place) }
+  decreases count - from
+
+  claim a / base.power(from) == b / base.power(from)
+
+  if from < count {
+    equal_from_the_top(a, b, base, count, from + 1)
+    next_digit(a, base, from)
+    next_digit(b, base, from)
+  }
+}
