@@ -1,0 +1,251 @@
+// The model's sums and products obey the laws of a commutative ring. The proofs about tables need
+// these, and they'd also expose a slip in the model itself.
+
+import ./digits { digit, next_digit }
+import ./model {
+  Model, agree_by_multiple, agree_by_sum, agree_through, negation_at, product_at, same_polynomial,
+  sum_at,
+}
+
+internal proof fn constant_at(m: Model, constant: Int, place: Int) {
+  require 0 <= constant < m.prime, place >= 0
+
+  claim m.has(constant) and m.at(constant, place) == if place == 0 { constant } else { 0 }
+
+  next_digit(constant, m.prime, place)
+  prove m.prime.power(m.degree) >= m.prime
+  prove if place > 0 { m.prime.power(place) >= m.prime }
+}
+
+// Below the degree, a power of x needs no reducing.
+internal proof fn low_power_of_x(m: Model, shift: Int, place: Int) {
+  require 0 <= shift < m.degree
+  decreases shift
+
+  claim m.shifted(1, shift, place) == if place == shift { 1 } else { 0 }
+
+  unfold m.shifted(1, shift, place)
+  if shift > 0 {
+    low_power_of_x(m, shift - 1, place - 1)
+    low_power_of_x(m, shift - 1, m.degree - 1)
+  } else if place >= 0 {
+    constant_at(m, 1, place)
+  }
+}
+
+internal proof fn terms_of_one(m: Model, a: [Int], count: Int, place: Int) {
+  require 0 <= count <= a.size, count <= m.degree, place >= 0
+  decreases count
+
+  claim m.terms(a, count, 1, 0, place) == if place < count { a[place] } else { 0 }
+
+  unfold m.terms(a, count, 1, 0, place)
+  if count > 0 {
+    terms_of_one(m, a, count - 1, place)
+    low_power_of_x(m, count - 1, place)
+  }
+}
+
+internal proof fn terms_of_constant(m: Model, constant: Int, count: Int, b: Int, place: Int) {
+  require 0 <= constant < m.prime, 1 <= count <= m.degree, place >= 0
+  decreases count
+
+  claim m.terms(m.coefficients(constant), count, b, 0, place) == constant * m.at(b, place)
+
+  unfold m.terms(m.coefficients(constant), count, b, 0, place) 2
+  unfold m.shifted(b, 0, place)
+  constant_at(m, constant, count - 1)
+  if count > 1 { terms_of_constant(m, constant, count - 1, b, place) }
+}
+
+// Multiplying each term by x multiplies their sum by x.
+proof fn terms_times_x(m: Model, a: [Int], count: Int, b: Int, shift: Int, place: Int) {
+  require 0 <= count <= a.size, shift >= 1
+  decreases count
+
+  claim m.terms(a, count, b, shift, place)
+    == if place < 0 {
+      0
+    } else {
+      m.terms(a, count, b, shift - 1, place - 1)
+        - m.terms(a, count, b, shift - 1, m.degree - 1) * m.at(m.tail, place)
+    }
+
+  unfold m.terms(a, count, b, shift, place)
+  unfold m.terms(a, count, b, shift - 1, place - 1)
+  unfold m.terms(a, count, b, shift - 1, m.degree - 1)
+  if count > 0 {
+    terms_times_x(m, a, count - 1, b, shift, place)
+    unfold m.shifted(b, shift + count - 1, place)
+  }
+}
+
+proof fn no_terms_below_zero(m: Model, a: [Int], count: Int, b: Int, shift: Int) {
+  require 0 <= count <= a.size
+  decreases count
+
+  claim m.terms(a, count, b, shift, -1) == 0
+
+  unfold m.terms(a, count, b, shift, -1)
+  unfold m.shifted(b, shift + count - 1, -1)
+  if count > 0 { no_terms_below_zero(m, a, count - 1, b, shift) }
+}
+
+// It makes no difference whether a product is reduced by the prime before it's shifted.
+internal proof fn shifted_product(m: Model, a: Int, b: Int, shift: Int, place: Int) {
+  require shift >= 0, -1 <= place < m.degree
+  decreases shift
+
+  spec c = m.product(a, b)
+  spec left = m.coefficients(a)
+  claim m.agree(m.shifted(c, shift, place), m.terms(left, m.degree, b, shift, place))
+
+  unfold m.shifted(c, shift, place)
+  top = m.degree - 1
+  if place < 0 {
+    no_terms_below_zero(m, left, m.degree, b, shift)
+  } else if shift == 0 {
+    product_at(m, a, b, place)
+  } else {
+    shifted_product(m, a, b, shift - 1, place - 1)
+    shifted_product(m, a, b, shift - 1, top)
+    terms_times_x(m, left, m.degree, b, shift, place)
+    agree_by_sum(
+      m,
+      m.shifted(c, shift - 1, place - 1),
+      m.terms(left, m.degree, b, shift - 1, place - 1),
+      -m.at(m.tail, place),
+      m.shifted(c, shift - 1, top),
+      m.terms(left, m.degree, b, shift - 1, top),
+    )
+  }
+}
+
+// The coefficient of x^place in a * b * c, using just the first terms of `a` and of `b`.
+spec fn triple(
+  m: Model,
+  a: [Int],
+  a_count: Int,
+  b: [Int],
+  b_count: Int,
+  c: Int,
+  place: Int,
+) -> Int {
+  opaque
+
+  require a_count <= a.size, b_count <= b.size
+  decreases a_count
+
+  if a_count <= 0 { return 0 }
+  last = a_count - 1
+  triple(m, a, last, b, b_count, c, place) + a[last] * m.terms(b, b_count, c, last, place)
+}
+
+proof fn triple_swaps(m: Model, a: [Int], i: Int, b: [Int], j: Int, c: Int, place: Int) {
+  require 0 <= i <= a.size, 0 <= j <= b.size
+  decreases i + j
+
+  claim triple(m, a, i, b, j, c, place) == triple(m, b, j, a, i, c, place)
+
+  unfold triple(m, a, i, b, j, c, place)
+  unfold triple(m, b, j, a, i, c, place)
+  if i > 0 {
+    triple_swaps(m, a, i - 1, b, j, c, place)
+    unfold triple(m, b, j, a, i - 1, c, place)
+    unfold m.terms(b, j, c, i - 1, place)
+  }
+
+  if j > 0 {
+    triple_swaps(m, a, i, b, j - 1, c, place)
+    unfold triple(m, a, i, b, j - 1, c, place)
+    unfold m.terms(a, i, c, j - 1, place)
+  }
+
+  if i > 0 and j > 0 { triple_swaps(m, a, i - 1, b, j - 1, c, place) }
+}
+
+proof fn terms_of_product(m: Model, a: [Int], count: Int, b: Int, c: Int, place: Int) {
+  require 0 <= count <= a.size, 0 <= place < m.degree
+  decreases count
+
+  spec inner = m.product(b, c)
+  spec middle = m.coefficients(b)
+  claim m.agree(m.terms(a, count, inner, 0, place), triple(m, a, count, middle, m.degree, c, place))
+
+  unfold m.terms(a, count, inner, 0, place)
+  unfold triple(m, a, count, middle, m.degree, c, place)
+  if count > 0 {
+    last = count - 1
+    terms_of_product(m, a, last, b, c, place)
+    shifted_product(m, b, c, last, place)
+    agree_by_sum(
+      m,
+      m.terms(a, last, inner, 0, place),
+      triple(m, a, last, middle, m.degree, c, place),
+      a[last],
+      m.shifted(inner, last, place),
+      m.terms(middle, m.degree, c, last, place),
+    )
+  }
+}
+
+proof fn nested_product_at(m: Model, a: Int, b: Int, c: Int, place: Int) {
+  require 0 <= place < m.degree
+
+  spec found = m.at(m.product(a, m.product(b, c)), place)
+  spec whole = triple(m, m.coefficients(a), m.degree, m.coefficients(b), m.degree, c, place)
+  claim m.agree(found, whole)
+
+  product_at(m, a, m.product(b, c), place)
+  terms_of_product(m, m.coefficients(a), m.degree, b, c, place)
+  agree_through(m, found, m.terms(m.coefficients(a), m.degree, m.product(b, c), 0, place), whole)
+}
+
+proof fn outer_factors_swap(m: Model, a: Int, b: Int, c: Int) {
+  spec left = m.product(a, m.product(b, c))
+  spec right = m.product(b, m.product(a, c))
+  claim left == right
+
+  prove every place in 0..m.degree { m.agree(m.at(left, place), m.at(right, place)) } by {
+    nested_product_at(m, a, b, c, place)
+    nested_product_at(m, b, a, c, place)
+    triple_swaps(m, m.coefficients(a), m.degree, m.coefficients(b), m.degree, c, place)
+    whole = triple(m, m.coefficients(a), m.degree, m.coefficients(b), m.degree, c, place)
+    agree_through(m, m.at(left, place), whole, m.at(right, place))
+  }
+
+  same_polynomial(m, left, right)
+}
+
+internal proof fn times_one(m: Model, a: Int) {
+  require m.has(a)
+
+  claim m.product(a, 1) == a
+
+  prove every place in 0..m.degree { m.agree(m.at(m.product(a, 1), place), m.at(a, place)) } by {
+    product_at(m, a, 1, place)
+    terms_of_one(m, m.coefficients(a), m.degree, place)
+  }
+
+  same_polynomial(m, m.product(a, 1), a)
+}
+
+internal proof fn product_commutes(m: Model, a: Int, b: Int) {
+  require m.has(a), m.has(b)
+
+  claim m.product(a, b) == m.product(b, a)
+
+  times_one(m, a)
+  times_one(m, b)
+  outer_factors_swap(m, a, b, 1)
+}
+
+internal proof fn product_associates(m: Model, a: Int, b: Int, c: Int) {
+  require m.has(a), m.has(b), m.has(c)
+
+  claim m.product(m.product(a, b), c) == m.product(a, m.product(b, c))
+
+  product_commutes(m, m.product(a, b), c)
+  outer_factors_swap(m, c, a, b)
+  product_commutes(m, c, b)
+}
