@@ -249,3 +249,138 @@ internal proof fn product_associates(m: Model, a: Int, b: Int, c: Int) {
   outer_factors_swap(m, c, a, b)
   product_commutes(m, c, b)
 }
+
+internal proof fn constant_times_at(m: Model, constant: Int, a: Int, place: Int) {
+  require 0 <= constant < m.prime, 0 <= place < m.degree
+
+  claim m.agree(m.at(m.product(constant, a), place), constant * m.at(a, place))
+
+  product_at(m, constant, a, place)
+  terms_of_constant(m, constant, m.degree, a, place)
+}
+
+internal proof fn times_zero(m: Model, a: Int) {
+  require m.has(a)
+
+  claim m.product(0, a) == 0 and m.product(a, 0) == 0
+
+  prove every place in 0..m.degree { m.agree(m.at(m.product(0, a), place), m.at(0, place)) } by {
+    constant_times_at(m, 0, a, place)
+    constant_at(m, 0, place)
+  }
+
+  same_polynomial(m, m.product(0, a), 0)
+  product_commutes(m, 0, a)
+}
+
+internal proof fn times_minus_one(m: Model, a: Int) {
+  require m.has(a)
+
+  spec minus_one = m.prime - 1
+  claim m.has(minus_one) and m.product(a, minus_one) == m.negation(a)
+
+  product = m.product(minus_one, a)
+  prove every place in 0..m.degree {
+    m.agree(m.at(product, place), m.at(m.negation(a), place))
+  } by {
+    own = m.at(a, place)
+    constant_times_at(m, minus_one, a, place)
+    negation_at(m, a, place)
+    agree_by_multiple(m, minus_one * own, -own, own)
+    agree_through(m, m.at(product, place), minus_one * own, -own)
+    agree_through(m, m.at(product, place), -own, m.at(m.negation(a), place))
+  }
+
+  same_polynomial(m, product, m.negation(a))
+  constant_at(m, minus_one, 0)
+  product_commutes(m, minus_one, a)
+}
+
+internal proof fn sum_commutes(m: Model, a: Int, b: Int) {
+  claim m.sum(a, b) == m.sum(b, a)
+
+  prove every place in 0..m.degree {
+    m.agree(m.at(m.sum(a, b), place), m.at(m.sum(b, a), place))
+  } by {
+    sum_at(m, a, b, place)
+    sum_at(m, b, a, place)
+    agree_through(
+      m,
+      m.at(m.sum(a, b), place),
+      m.at(a, place) + m.at(b, place),
+      m.at(m.sum(b, a), place),
+    )
+  }
+
+  same_polynomial(m, m.sum(a, b), m.sum(b, a))
+}
+
+internal proof fn plus_zero(m: Model, a: Int) {
+  require m.has(a)
+
+  claim m.sum(a, 0) == a and m.sum(0, a) == a
+
+  prove every place in 0..m.degree { m.agree(m.at(m.sum(a, 0), place), m.at(a, place)) } by {
+    sum_at(m, a, 0, place)
+    constant_at(m, 0, place)
+  }
+
+  same_polynomial(m, m.sum(a, 0), a)
+  sum_commutes(m, a, 0)
+}
+
+proof fn terms_of_sum(m: Model, a: Int, b: Int, count: Int, c: Int, place: Int) {
+  require 0 <= count <= m.degree
+  decreases count
+
+  spec left = m.coefficients(a)
+  spec right = m.coefficients(b)
+  spec both = m.coefficients(m.sum(a, b))
+  claim m.agree(
+    m.terms(both, count, c, 0, place),
+    m.terms(left, count, c, 0, place) + m.terms(right, count, c, 0, place),
+  )
+
+  unfold m.terms(both, count, c, 0, place)
+  unfold m.terms(left, count, c, 0, place)
+  unfold m.terms(right, count, c, 0, place)
+  if count > 0 {
+    last = count - 1
+    terms_of_sum(m, a, b, last, c, place)
+    sum_at(m, a, b, last)
+    agree_by_sum(
+      m,
+      m.terms(both, last, c, 0, place),
+      m.terms(left, last, c, 0, place) + m.terms(right, last, c, 0, place),
+      m.shifted(c, last, place),
+      both[last],
+      left[last] + right[last],
+    )
+  }
+}
+
+internal proof fn product_distributes(m: Model, a: Int, b: Int, c: Int) {
+  spec joined = m.product(m.sum(a, b), c)
+  spec apart = m.sum(m.product(a, c), m.product(b, c))
+  claim joined == apart
+
+  prove every place in 0..m.degree { m.agree(m.at(joined, place), m.at(apart, place)) } by {
+    left = m.terms(m.coefficients(a), m.degree, c, 0, place)
+    right = m.terms(m.coefficients(b), m.degree, c, 0, place)
+    both = m.terms(m.coefficients(m.sum(a, b)), m.degree, c, 0, place)
+    product_at(m, m.sum(a, b), c, place)
+    terms_of_sum(m, a, b, m.degree, c, place)
+    agree_through(m, m.at(joined, place), both, left + right)
+
+    reduced_left = m.at(m.product(a, c), place)
+    reduced_right = m.at(m.product(b, c), place)
+    product_at(m, a, c, place)
+    product_at(m, b, c, place)
+    agree_by_sum(m, reduced_left, left, 1, reduced_right, right)
+    sum_at(m, m.product(a, c), m.product(b, c), place)
+    agree_through(m, m.at(apart, place), reduced_left + reduced_right, left + right)
+    agree_through(m, m.at(joined, place), left + right, m.at(apart, place))
+  }
+
+  same_polynomial(m, joined, apart)
+}
