@@ -75,3 +75,33 @@ proof fn equal_from_the_top(a: Int, b: Int, base: Int, count: Int, from: Int) {
     next_digit(b, base, from)
   }
 }
+
+// Writing a new lowest digit moves each of the others up one place.
+internal proof fn pushed_digit(n: Int, base: Int, lowest: Int, count: Int) {
+  require count >= 0, 0 <= lowest < base, 0 <= n < base.power(count)
+
+  spec pushed = n * base + lowest
+  claim 0 <= pushed < base.power(count + 1) and digit(pushed, base, 0) == lowest
+  claim every place in 1..count + 1 { digit(pushed, base, place) == digit(n, base, place - 1) }
+
+  division_is_unique(pushed, base, n, lowest)
+  next_digit(pushed, base, 0)
+  prove every place in 1..count + 1 { digit(pushed, base, place) == digit(n, base, place - 1) } by {
+    lowest_digit_dropped(pushed, base, place - 1)
+    next_digit(pushed, base, place)
+    next_digit(n, base, place - 1)
+  }
+}
+
+proof fn lowest_digit_dropped(n: Int, base: Int, place: Int) {
+  require n >= 0, base >= 1, place >= 0
+  decreases place
+
+  claim n / base.power(place + 1) == n / base / base.power(place)
+
+  next_digit(n, base, place)
+  if place > 0 {
+    lowest_digit_dropped(n, base, place - 1)
+    next_digit(n / base, base, place - 1)
+  }
+}

@@ -59,7 +59,7 @@ internal proof fn terms_of_constant(m: Model, constant: Int, count: Int, b: Int,
 }
 
 // Multiplying each term by x multiplies their sum by x.
-proof fn terms_times_x(m: Model, a: [Int], count: Int, b: Int, shift: Int, place: Int) {
+internal proof fn terms_times_x(m: Model, a: [Int], count: Int, b: Int, shift: Int, place: Int) {
   require 0 <= count <= a.size, shift >= 1
   decreases count
 
@@ -80,7 +80,7 @@ proof fn terms_times_x(m: Model, a: [Int], count: Int, b: Int, shift: Int, place
   }
 }
 
-proof fn no_terms_below_zero(m: Model, a: [Int], count: Int, b: Int, shift: Int) {
+internal proof fn no_terms_below_zero(m: Model, a: [Int], count: Int, b: Int, shift: Int) {
   require 0 <= count <= a.size
   decreases count
 
