@@ -1,5 +1,7 @@
 // Polynomials over GF(2) modulo a fixed one, with a bit for each coefficient.
 
+import ./carryless { carryless_product }
+
 internal type BinaryDegree = Int where 1 <= it <= 32
 
 internal type BinaryRing {
@@ -52,21 +54,4 @@ internal fn BinaryRing.inverse(self, a: u32) -> u32? {
   }
 
   if remainder == 1 { u32(weight) } else { none }
-}
-
-// Multiplies two polynomials by integer multiplication. Each factor is split into four parts that
-// have every fourth bit, which leaves room for the carries, and the masks then drop them.
-inline fn carryless_product(a: u32, b: u32) -> u64 {
-  lane: u64 = 0x1111_1111_1111_1111
-  var product: u64 = 0
-  for place in 0..4 {
-    var column: u64 = 0
-    for i in 0..4 {
-      column ^= (u64(a) & (lane << i)) * (u64(b) & (lane << ((place + 4 - i) % 4)))
-    }
-
-    product |= column & (lane << place)
-  }
-
-  product
 }
