@@ -1,6 +1,11 @@
 // Polynomials over GF(2) modulo a fixed one, with a bit for each coefficient.
 
-import ./carryless { carryless_product }
+import ./carryless { carryless, carryless_product, carryless_step }
+import ./digits { digit, next_digit }
+import ./laws { constant_at, product_by_horner, times_zero }
+import ./model { Model, agree_by_sum, agree_through, same_polynomial, sum_at }
+
+part proofs/binary_ring
 
 internal type BinaryDegree = Int where 1 <= it <= 32
 
@@ -9,14 +14,25 @@ internal type BinaryRing {
   tail: u32,             // The modulus without its leading term.
   reciprocal_tail: u32,  // The same for x^(2 * degree) divided by the modulus.
 }
+  claim @tail < 1 << @degree and is_quotient_from(@degree, @tail, @reciprocal_tail, 0)
+
+internal spec fn BinaryRing.model(self) -> Model {
+  Model { prime: 2, degree: @degree, tail: @tail }
+}
 
 internal fn BinaryRing.new(degree: BinaryDegree, tail: u32) -> BinaryRing {
   require tail < 1 << degree
+
+  claim result.model() == Model { prime: 2, degree, tail }
 
   // This is long division, starting from what the quotient's leading term leaves.
   modulus = (u64(1) << degree) | tail
   var rest = u64(tail), quotient: u32 = 0
   for place in reverse 0..degree {
+    invariant rest == wrapped_power(degree, tail, degree - place)
+    invariant is_quotient_from(degree, tail, quotient, place)
+
+    proof division_step(degree, tail, rest, quotient, place)
     rest <<= 1
     if rest >> degree != 0 {
       rest ^= modulus
@@ -27,8 +43,18 @@ internal fn BinaryRing.new(degree: BinaryDegree, tail: u32) -> BinaryRing {
   BinaryRing { degree, tail, reciprocal_tail: quotient }
 }
 
+internal fn BinaryRing.add(self, a: u32, b: u32) -> u32 {
+  claim if @model().has(a) and @model().has(b) { result == @model().sum(a, b) }
+
+  proof if @model().has(a) and @model().has(b) { xor_is_sum(self, a, b) }
+  a ^ b
+}
+
 // Barrett reduction finds the quotient with one more product. For polynomials it's exact.
 internal fn BinaryRing.multiply(self, a: u32, b: u32) -> u32 {
+  claim if @model().has(a) and @model().has(b) { result == @model().product(a, b) }
+
+  proof if @model().has(a) and @model().has(b) { reduced_product(self, a, b) }
   product = carryless_product(a, b)
   high = u32(product >> @degree)
   quotient = high ^ u32(carryless_product(high, @reciprocal_tail) >> @degree)

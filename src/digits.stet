@@ -87,21 +87,22 @@ internal proof fn pushed_digit(n: Int, base: Int, lowest: Int, count: Int) {
   division_is_unique(pushed, base, n, lowest)
   next_digit(pushed, base, 0)
   prove every place in 1..count + 1 { digit(pushed, base, place) == digit(n, base, place - 1) } by {
-    lowest_digit_dropped(pushed, base, place - 1)
-    next_digit(pushed, base, place)
-    next_digit(n, base, place - 1)
+    digit_moves_down(pushed, base, place - 1)
   }
 }
 
-proof fn lowest_digit_dropped(n: Int, base: Int, place: Int) {
+internal proof fn digit_moves_down(n: Int, base: Int, place: Int) {
   require n >= 0, base >= 1, place >= 0
   decreases place
 
   claim n / base.power(place + 1) == n / base / base.power(place)
+  claim digit(n, base, place + 1) == digit(n / base, base, place)
 
+  next_digit(n, base, place + 1)
+  next_digit(n / base, base, place)
   next_digit(n, base, place)
   if place > 0 {
-    lowest_digit_dropped(n, base, place - 1)
+    digit_moves_down(n, base, place - 1)
     next_digit(n / base, base, place - 1)
   }
 }

@@ -1,7 +1,7 @@
 // The model's sums and products obey the laws of a commutative ring. The proofs about tables need
 // these, and they'd also expose a slip in the model itself.
 
-import ./digits { digit, next_digit }
+import ./digits { digit, digit_moves_down, next_digit }
 import ./model {
   Model, agree_by_multiple, agree_by_sum, agree_through, negation_at, product_at, same_polynomial,
   sum_at,
@@ -383,4 +383,46 @@ internal proof fn product_distributes(m: Model, a: Int, b: Int, c: Int) {
   }
 
   same_polynomial(m, joined, apart)
+}
+
+proof fn terms_by_horner(m: Model, a: Int, count: Int, b: Int, place: Int) {
+  require m.has(a), 1 <= count <= m.degree, place >= 0
+  decreases count
+
+  spec own = m.coefficients(a)
+  spec higher = m.coefficients(a / m.prime)
+  claim m.terms(own, count, b, 0, place)
+    == own[0] * m.at(b, place) + m.terms(higher, count - 1, b, 1, place)
+
+  unfold m.terms(own, count, b, 0, place)
+  unfold m.terms(higher, count - 1, b, 1, place)
+  if count == 1 {
+    unfold m.terms(own, 0, b, 0, place)
+    unfold m.shifted(b, 0, place)
+  } else {
+    terms_by_horner(m, a, count - 1, b, place)
+    digit_moves_down(a, m.prime, count - 2)
+    prove own[count - 1] == higher[count - 2]
+  }
+}
+
+// Horner's rule: a * b is a's constant term times b, plus x times the product of its other terms.
+internal proof fn product_by_horner(m: Model, a: Int, b: Int, place: Int) {
+  require m.has(a), 0 <= place < m.degree
+
+  spec found = m.at(m.product(a, b), place)
+  spec first = m.at(a, 0) * m.at(b, place)
+  spec others = m.shifted(m.product(a / m.prime, b), 1, place)
+  claim m.agree(found, first + others)
+
+  higher = m.coefficients(a / m.prime)
+  product_at(m, a, b, place)
+  terms_by_horner(m, a, m.degree, b, place)
+  digit_moves_down(a, m.prime, m.degree - 1)
+  next_digit(a, m.prime, m.degree)
+  prove higher[m.degree - 1] == 0
+  unfold m.terms(higher, m.degree, b, 1, place)
+  shifted_product(m, a / m.prime, b, 1, place)
+  agree_by_sum(m, first, first, 1, others, m.terms(higher, m.degree, b, 1, place))
+  agree_through(m, found, first + m.terms(higher, m.degree, b, 1, place), first + others)
 }

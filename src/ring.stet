@@ -36,7 +36,7 @@ internal fn Ring.add(self, a: u32, b: u32) -> u32 {
       sum = Int(a) + b
       u32(if sum >= @size { sum - @size } else { sum })
     }
-    :binary(_) => a ^ b
+    :binary(ring) => ring.add(a, b)
     :odd(ring) => ring.add(a, b)
   }
 }
