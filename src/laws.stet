@@ -426,3 +426,27 @@ internal proof fn product_by_horner(m: Model, a: Int, b: Int, place: Int) {
   agree_by_sum(m, first, first, 1, others, m.terms(higher, m.degree, b, 1, place))
   agree_through(m, found, first + m.terms(higher, m.degree, b, 1, place), first + others)
 }
+
+internal proof fn exponents_add(m: Model, base: Int, i: Int, j: Int) {
+  require m.has(base), i >= 0, j >= 0
+  decreases j
+
+  claim m.product(m.power(base, i), m.power(base, j)) == m.power(base, i + j)
+
+  if j == 0 {
+    times_one(m, m.power(base, i))
+  } else {
+    unfold m.power(base, j)
+    unfold m.power(base, i + j)
+    exponents_add(m, base, i, j - 1)
+    product_associates(m, m.power(base, i), m.power(base, j - 1), base)
+  }
+}
+
+internal proof fn next_power(m: Model, base: Int, exponent: Int) {
+  require exponent >= 0
+
+  claim m.power(base, exponent + 1) == m.product(m.power(base, exponent), base)
+
+  unfold m.power(base, exponent + 1)
+}

@@ -80,3 +80,14 @@ internal spec fn Model.product(self, a: Int, b: Int) -> Int {
 
   @number(range_list(0, @degree).map(place => @terms(@coefficients(a), @degree, b, 0, place)))
 }
+
+internal spec fn Model.power(self, base: Int, exponent: Int) -> Int {
+  opaque
+
+  decreases exponent
+
+  claim @has(result)
+  claim if exponent == 0 { result == 1 }
+
+  if exponent <= 0 { 1 } else { @product(@power(base, exponent - 1), base) }
+}

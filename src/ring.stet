@@ -5,7 +5,13 @@
 
 import ./binary_ring { BinaryRing }
 import ./integers { Modulus, inverse_mod, multiply_mod }
+import ./laws {
+  constant_at, constant_times_at, exponents_add, next_power, times_minus_one, times_one,
+}
+import ./model { Model, agree_by_multiple, agree_through, same_polynomial, sum_at }
 import ./odd_ring { OddRing }
+
+part proofs/ring
 
 internal type Ring {
   internal readonly prime: Modulus,
@@ -15,10 +21,19 @@ internal type Ring {
   internal readonly method: Method,
 } where prime >= 2, degree >= 1, size >= 2, tail < size
   claim @size == @prime.power(@degree)
+  claim match @method {
+    :integers => @degree == 1
+    :binary(ring) => ring.model() == Model { prime: @prime, degree: @degree, tail: @tail }
+    :odd(ring) => ring.model() == Model { prime: @prime, degree: @degree, tail: @tail }
+  }
+
+internal spec fn Ring.model(self) -> Model { Model { prime: @prime, degree: @degree, tail: @tail } }
 
 internal type Method = integers | binary(BinaryRing) | odd(OddRing)
 
 internal fn Ring.new(prime: Modulus, degree: Int, tail: u32) -> Ring {
+  claim result.model() == Model { prime, degree, tail }
+
   method: Method = if degree == 1 {
     :integers
   } else if prime == 2 {
@@ -31,6 +46,9 @@ internal fn Ring.new(prime: Modulus, degree: Int, tail: u32) -> Ring {
 }
 
 internal fn Ring.add(self, a: u32, b: u32) -> u32 {
+  claim if a < @size and b < @size { result == @model().sum(a, b) }
+
+  proof integer_sum(@model(), a, b)
   match @method {
     :integers => {
       sum = Int(a) + b
@@ -42,6 +60,9 @@ internal fn Ring.add(self, a: u32, b: u32) -> u32 {
 }
 
 internal fn Ring.negate(self, a: u32) -> u32 {
+  claim if a < @size { result == @model().negation(a) }
+
+  proof simple_negation(@model(), a)
   match @method {
     :integers => if a == 0 { 0 } else { u32(@size - a) }
     :binary(_) => a
@@ -50,6 +71,9 @@ internal fn Ring.negate(self, a: u32) -> u32 {
 }
 
 internal fn Ring.multiply(self, a: u32, b: u32) -> u32 {
+  claim if a < @size and b < @size { result == @model().product(a, b) }
+
+  proof integer_product(@model(), a, b)
   match @method {
     :integers => multiply_mod(a, b, @size)
     :binary(ring) => ring.multiply(a, b)
@@ -60,8 +84,13 @@ internal fn Ring.multiply(self, a: u32, b: u32) -> u32 {
 internal fn Ring.power(self, base: u32, exponent: Int) -> u32 {
   require exponent >= 0
 
+  claim if base < @size { result == @model().power(base, exponent) }
+
   var power: u32 = 1
   for place in reverse 0..exponent.bit_width() {
+    invariant if base < @size { power == @model().power(base, exponent >> place) }
+
+    proof square_and_multiply(@model(), base, exponent, place)
     power = @multiply(power, power)
     if (exponent >> place) & 1 == 1 { power = @multiply(power, base) }
   }
