@@ -2,6 +2,8 @@
 // callers only get it through Element.
 
 import ./integers { Modulus, prime_factors }
+import ./laws { times_minus_one }
+import ./model { Model }
 import ./primitive { first_generator }
 import ./ring { Ring }
 import ./tables { Tables, max_table_size }
@@ -12,6 +14,12 @@ internal type Arithmetic {
   internal readonly period_factors: List<Int>,  // The primes whose product is `period()`.
   internal readonly tables: Tables?,
 }
+  claim if @tables is some(tables) {
+    tables.model == @ring.model() and tables.generator == @generator
+  }
+
+// The answers are claimed in terms of this, which doesn't depend on whether there are tables.
+internal spec fn Arithmetic.model(self) -> Model { @ring.model() }
 
 // The ring has to be a field.
 internal fn Arithmetic.new(ring: Ring) -> Arithmetic {
@@ -22,6 +30,8 @@ internal fn Arithmetic.new(ring: Ring) -> Arithmetic {
 
 // Tables only speed up the sums that would otherwise be split into digits.
 internal fn Arithmetic.add(self, a: u32, b: u32) -> u32 {
+  claim if a < @ring.size and b < @ring.size { result == @model().sum(a, b) }
+
   if @ring.method is :odd(_) and @tables is some(tables) {
     tables.add(a, b)
   } else {
@@ -30,8 +40,11 @@ internal fn Arithmetic.add(self, a: u32, b: u32) -> u32 {
 }
 
 internal fn Arithmetic.negate(self, a: u32) -> u32 {
+  claim if a < @ring.size { result == @model().negation(a) }
+
   if @ring.method is :odd(_) and @tables is some(tables) {
     minus_one = u32(@ring.prime - 1)
+    proof if a < @ring.size { times_minus_one(@model(), a) }
     return tables.multiply(a, minus_one)
   }
 
@@ -41,6 +54,8 @@ internal fn Arithmetic.negate(self, a: u32) -> u32 {
 internal fn Arithmetic.subtract(self, a: u32, b: u32) -> u32 { @add(a, @negate(b)) }
 
 internal fn Arithmetic.multiply(self, a: u32, b: u32) -> u32 {
+  claim if a < @ring.size and b < @ring.size { result == @model().product(a, b) }
+
   if @tables is some(tables) { tables.multiply(a, b) } else { @ring.multiply(a, b) }
 }
 
@@ -48,6 +63,7 @@ internal fn Arithmetic.inverse(self, a: u32) -> u32 {
   require 0 < a < @ring.size
 
   claim @multiply(a, result) == 1
+  claim if result < @ring.size { @model().product(a, result) == 1 }
 
   if @tables is some(tables) { tables.inverse(a) } else { @ring.inverse(a) }
 }
@@ -58,6 +74,10 @@ internal fn Arithmetic.period(self) -> Modulus { @ring.size - 1 }
 // The base can't be zero, so the exponent can be any integer.
 internal fn Arithmetic.power(self, base: u32, exponent: Int) -> u32 {
   require base != 0
+
+  claim if base < @ring.size {
+    result == @model().power(base, exponent.floor_mod(@period()))
+  }
 
   reduced = exponent.floor_mod(@period())
   if @tables is some(tables) { tables.power(base, reduced) } else { @ring.power(base, reduced) }

@@ -34,6 +34,8 @@ pub fn Element.number(self) -> Int { @value }
 // The element as a polynomial in x, starting with the constant term. It has one coefficient for
 // each degree of the field.
 pub fn Element.coefficients(self) -> List<Int> {
+  claim result == @field.model().coefficients(@number())
+
   to_digits(@value, @field.prime(), @field.degree())
 }
 
@@ -58,6 +60,9 @@ Element is Shown {
 pub fn Element.plus(self, other: Element) -> Element fails DifferentFields {
   claim fails == (@field != other.field)
   claim if succeeds { result.field == @field }
+  claim if succeeds {
+    result.number() == @field.model().sum(@number(), other.number())
+  }
 
   Element.of(@field, @field.arithmetic.add(@value, other.value_in(@field)))
 }
@@ -65,6 +70,9 @@ pub fn Element.plus(self, other: Element) -> Element fails DifferentFields {
 pub fn Element.minus(self, other: Element) -> Element fails DifferentFields {
   claim fails == (@field != other.field)
   claim if succeeds { result.field == @field }
+  claim if succeeds {
+    result.number() == @field.model().sum(@number(), @field.model().negation(other.number()))
+  }
 
   Element.of(@field, @field.arithmetic.subtract(@value, other.value_in(@field)))
 }
@@ -72,12 +80,16 @@ pub fn Element.minus(self, other: Element) -> Element fails DifferentFields {
 pub fn Element.times(self, other: Element) -> Element fails DifferentFields {
   claim fails == (@field != other.field)
   claim if succeeds { result.field == @field }
+  claim if succeeds {
+    result.number() == @field.model().product(@number(), other.number())
+  }
 
   Element.of(@field, @field.arithmetic.multiply(@value, other.value_in(@field)))
 }
 
 pub fn Element.negated(self) -> Element {
   claim result.field == @field
+  claim result.number() == @field.model().negation(@number())
 
   Element.of(@field, @field.arithmetic.negate(@value))
 }
@@ -91,6 +103,7 @@ DivisionByZero is Shown {
 pub fn Element.inverse(self) -> Element fails DivisionByZero {
   claim fails == @is_zero()
   claim if succeeds { result.field == @field and @times(result).is_one() }
+  claim if succeeds { @field.model().product(@number(), result.number()) == 1 }
 
   if @is_zero() { fail DivisionByZero {} }
   Element.of(@field, @field.arithmetic.inverse(@value))

@@ -1,9 +1,10 @@
 // Builds a finite field, and names its elements.
 
 import ./arithmetic { Arithmetic }
-import ./digits { digit, digits_decide, to_digits }
+import ./digits { digits_decide, to_digits }
 import ./element { Element }
 import ./integers { is_prime, max_size }
+import ./model { Model }
 import ./modulus { Factorization, checked_ring }
 import ./polynomial { Polynomial }
 import ./primitive { primitive_ring }
@@ -68,11 +69,16 @@ pub fn Field.degree(self) -> Int { @arithmetic.ring.degree }
 // How many elements the field has, including zero.
 pub fn Field.size(self) -> Int { @arithmetic.ring.size }
 
+// What the claims mean by this field's sums and products.
+internal spec fn Field.model(self) -> Model {
+  Model { prime: @prime(), degree: @degree(), tail: @arithmetic.ring.tail }
+}
+
 // The polynomial that products are reduced by. Its leading coefficient is 1.
 pub fn Field.modulus(self) -> Polynomial {
   claim result.degree() == @degree() and result.coefficients[@degree()] == 1
   claim every place in 0..@degree() {
-    result.coefficients[place] == digit(@arithmetic.ring.tail, @prime(), place)
+    result.coefficients[place] == @model().at(@model().tail, place)
   }
 
   Polynomial.new(to_digits(@arithmetic.ring.tail, @prime(), @degree()) + [1])

@@ -450,3 +450,41 @@ internal proof fn next_power(m: Model, base: Int, exponent: Int) {
 
   unfold m.power(base, exponent + 1)
 }
+
+internal proof fn exponents_multiply(m: Model, base: Int, i: Int, j: Int) {
+  require m.has(base), i >= 0, j >= 0
+  decreases j
+
+  claim m.power(m.power(base, i), j) == m.power(base, i * j)
+
+  if j > 0 {
+    exponents_multiply(m, base, i, j - 1)
+    next_power(m, m.power(base, i), j - 1)
+    exponents_add(m, base, i * (j - 1), i)
+  }
+}
+
+proof fn powers_of_one(m: Model, exponent: Int) {
+  require exponent >= 0
+  decreases exponent
+
+  claim m.power(1, exponent) == 1
+
+  if exponent > 0 {
+    powers_of_one(m, exponent - 1)
+    next_power(m, 1, exponent - 1)
+    times_one(m, 1)
+  }
+}
+
+internal proof fn powers_repeat(m: Model, base: Int, period: Int, exponent: Int) {
+  require m.has(base), period >= 1, m.power(base, period) == 1, exponent >= 0
+
+  claim m.power(base, exponent) == m.power(base, exponent % period)
+
+  laps = exponent / period
+  exponents_multiply(m, base, period, laps)
+  powers_of_one(m, laps)
+  exponents_add(m, base, exponent % period, period * laps)
+  times_one(m, m.power(base, exponent % period))
+}

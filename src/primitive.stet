@@ -6,6 +6,8 @@ import ./ring { Ring }
 
 // Returns the primitive element with the smallest number. The ring has to be a field.
 internal fn first_generator(ring: Ring) -> u32 {
+  claim result < ring.size and ring.model().power(result, ring.size - 1) == 1
+
   factors = prime_factors(ring.size - 1)
 
   // A constant's powers are all constants.
