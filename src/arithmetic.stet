@@ -1,6 +1,7 @@
 // A field's arithmetic on bare numbers. Nothing here can tell which field a number came from, so
 // callers only get it through Element.
 
+import ./generators { generates }
 import ./integers { Modulus, prime_factors }
 import ./laws { times_minus_one }
 import ./model { Model }
@@ -14,6 +15,7 @@ internal type Arithmetic {
   internal readonly period_factors: List<Int>,  // The primes whose product is `period()`.
   internal readonly tables: Tables?,
 }
+  claim generates(@ring.model(), @generator)
   claim if @tables is some(tables) {
     tables.model == @ring.model() and tables.generator == @generator
   }

@@ -3,6 +3,7 @@
 import ./arithmetic { Arithmetic }
 import ./digits { digits_decide, to_digits }
 import ./element { Element }
+import ./generators { powers_reach }
 import ./integers { is_prime, max_size }
 import ./model { Model }
 import ./modulus { Factorization, checked_ring }
@@ -132,7 +133,16 @@ pub fn Field.zero(self) -> Element { Element.of(self, 0) }
 pub fn Field.one(self) -> Element { Element.of(self, 1) }
 
 // Of the elements whose powers reach every nonzero value, the one with the smallest number.
-pub fn Field.generator(self) -> Element { Element.of(self, @arithmetic.generator) }
+pub fn Field.generator(self) -> Element {
+  claim result.field == self
+  claim every number in 1..@size() {
+    any exponent in 0..@size() - 1 { @model().power(result.number(), exponent) == number }
+  } by {
+    powers_reach(@model(), @arithmetic.generator, number)
+  }
+
+  Element.of(self, @arithmetic.generator)
+}
 
 // Goes through all the elements in the order of their numbers, without holding them in memory.
 pub fn Field.elements(self) -> Elements { Elements { field: self, next_number: 0 } }

@@ -42,18 +42,94 @@ proof fn no_large_divisor(n: Int, root: Int, divisor: Int) {
   }
 }
 
+// What the search for a generator needs of n's prime factors: each divides n, and none is missing.
+internal spec fn are_prime_factors(factors: [Int], n: Int) -> Bool {
+  (every factor in factors { factor >= 2 and n % factor == 0 }) and every divisor in 2..n + 1 {
+    if n % divisor == 0 {
+      any factor in factors { divisor % factor == 0 }
+    }
+  }
+}
+
 // Returns the primes whose product is n, in rising order and with repeats.
 internal fn prime_factors(n: Modulus) -> List<Int> {
+  claim are_prime_factors(result, n)
+
   var factors = List<Int>(), rest: Int = n
   while rest > 1 {
+    invariant rest >= 1 and n % rest == 0
+    invariant every found in factors { found >= 2 and n % found == 0 }
+    invariant every divisor in 2..n + 1 {
+      if n % divisor == 0 {
+        rest % divisor == 0 or any found in factors { divisor % found == 0 }
+      }
+    }
+
     decreases rest
 
     factor = smallest_factor(rest)
+    proof both_parts_divide(n, rest, factor)
+    prove every divisor in 2..n + 1 {
+      if rest % divisor == 0 and divisor % factor != 0 { rest / factor % divisor == 0 }
+    } by {
+      divides_the_cofactor(rest, factor, divisor)
+    }
+
     factors.push(factor)
     rest /= factor
   }
 
   factors
+}
+
+proof fn both_parts_divide(n: Int, divisor: Int, part: Int) {
+  require n >= 1, 1 <= part <= divisor, n % divisor == 0, divisor % part == 0
+
+  claim divisor / part >= 1 and n % part == 0 and n % (divisor / part) == 0
+
+  division_is_unique(n, part, n / divisor * (divisor / part), 0)
+  division_is_unique(n, divisor / part, n / divisor * part, 0)
+}
+
+// Euclid's lemma, for n's smallest factor.
+proof fn divides_the_cofactor(n: Int, factor: Int, divisor: Int) {
+  require 2 <= factor <= n, n % factor == 0, every small in 2..factor { n % small != 0 }
+  require divisor >= 1, n % divisor == 0, divisor % factor != 0
+
+  claim n / factor % divisor == 0
+
+  cofactor = n / factor
+  smaller_multiple(
+    n,
+    factor,
+    divisor,
+    divisor % factor,
+    cofactor - divisor / factor * (n / divisor),
+  )
+}
+
+// If the divisor goes into this multiple of the cofactor, it goes into a smaller one too.
+proof fn smaller_multiple(n: Int, factor: Int, divisor: Int, multiple: Int, quotient: Int) {
+  require 2 <= factor <= n, n % factor == 0, every small in 2..factor { n % small != 0 }
+  require divisor >= 1, n % divisor == 0
+  require 1 <= multiple < factor, multiple * (n / factor) == quotient * divisor
+  decreases multiple
+
+  claim n / factor % divisor == 0
+
+  if multiple == 1 {
+    division_is_unique(n / factor, divisor, quotient, 0)
+  } else if factor % multiple == 0 {
+    both_parts_divide(n, factor, multiple)
+  } else {
+    smaller_multiple(
+      n,
+      factor,
+      divisor,
+      factor % multiple,
+      n / divisor - factor / multiple * quotient,
+    )
+  }
 }
 
 internal fn product_of(factors: [Int]) -> Int {

@@ -464,7 +464,7 @@ internal proof fn exponents_multiply(m: Model, base: Int, i: Int, j: Int) {
   }
 }
 
-proof fn powers_of_one(m: Model, exponent: Int) {
+internal proof fn powers_of_one(m: Model, exponent: Int) {
   require exponent >= 0
   decreases exponent
 

@@ -1,12 +1,13 @@
 // Searches for primitive elements, whose powers reach every nonzero value, and for polynomials that
 // have one as a root.
 
-import ./integers { Modulus, prime_factors }
+import ./generators { generates, factors_decide }
+import ./integers { Modulus, are_prime_factors, prime_factors }
 import ./ring { Ring }
 
 // Returns the primitive element with the smallest number. The ring has to be a field.
 internal fn first_generator(ring: Ring) -> u32 {
-  claim result < ring.size and ring.model().power(result, ring.size - 1) == 1
+  claim generates(ring.model(), result)
 
   factors = prime_factors(ring.size - 1)
 
@@ -43,6 +44,11 @@ internal fn primitive_ring(prime: Modulus, degree: Int) -> Ring {
 // Whether the candidate has as many different powers as the ring has nonzero values, given the
 // prime factors of that count. If so, each of those values has an inverse, so the ring is a field.
 fn is_primitive(ring: Ring, candidate: u32, factors: [Int]) -> Bool {
+  claim if candidate < ring.size and are_prime_factors(factors, ring.size - 1) {
+    result == generates(ring.model(), candidate)
+  }
+
+  proof factors_decide(ring.model(), candidate, factors)
   count = ring.size - 1
   ring.power(candidate, count) == 1
     and factors.all(factor => ring.power(candidate, count / factor) != 1)
