@@ -65,7 +65,7 @@ internal fn Arithmetic.inverse(self, a: u32) -> u32 {
   require 0 < a < @ring.size
 
   claim @multiply(a, result) == 1
-  claim if result < @ring.size { @model().product(a, result) == 1 }
+  claim result < @ring.size and @model().product(a, result) == 1
 
   if @tables is some(tables) { tables.inverse(a) } else { @ring.inverse(a) }
 }

@@ -3,10 +3,18 @@
 import ./conjugates { minimal_polynomial }
 import ./digits { to_digits }
 import ./field { Field }
+import ./generators { every_cycle_fits, generates, period, powers_differ, product_is_nonzero }
 import ./integers { divide_mod }
+import ./laws {
+  exponents_add, negation_undoes_itself, next_power, powers_repeat, product_associates,
+  product_commutes, product_distributes, times_minus_one, times_one, times_zero,
+}
 import ./logarithms
+import ./model { Model }
 import ./polynomial { Polynomial }
 import ./roots { all_roots, one_root }
+
+part proofs/element
 
 // An element knows its field, so it can refuse to combine with one from another.
 pub type Element { pub readonly field: Field, value: u32 } where value < field.size()
@@ -112,28 +120,52 @@ pub fn Element.inverse(self) -> Element fails DivisionByZero {
 pub fn Element.divided_by(self, other: Element) -> Element fails DifferentFields | DivisionByZero {
   claim fails == (@field != other.field or other.is_zero())
   claim if succeeds { result.field == @field }
+  claim if succeeds {
+    @field.model().product(result.number(), other.number()) == @number()
+  }
 
   divisor = other.value_in(@field)
   if divisor == 0 { fail DivisionByZero {} }
-  Element.of(@field, @field.arithmetic.multiply(@value, @field.arithmetic.inverse(divisor)))
+  inverse = @field.arithmetic.inverse(divisor)
+  proof inverse_cancels(@field.model(), @value, divisor, inverse)
+  Element.of(@field, @field.arithmetic.multiply(@value, inverse))
 }
 
 // A negative exponent gives a power of the inverse. Anything to the power 0 is one, even zero.
 pub fn Element.power(self, exponent: Int) -> Element fails DivisionByZero {
   claim fails == (@is_zero() and exponent < 0)
   claim if succeeds { result.field == @field }
+  claim if succeeds and exponent >= 0 {
+    result.number() == @field.model().power(@number(), exponent)
+  }
+
+  claim if succeeds and exponent < 0 {
+    @field.model().product(result.number(), @field.model().power(@number(), -exponent)) == 1
+  }
 
   if not @is_zero() {
+    proof reduced_exponent(@field.model(), @field.arithmetic.generator, @value, exponent)
     return Element.of(@field, @field.arithmetic.power(@value, exponent))
   }
 
   if exponent < 0 { fail DivisionByZero {} }
+  proof powers_of_zero(@field.model(), exponent)
   if exponent == 0 { @field.one() } else { self }
 }
 
 // The least exponent that takes the field's generator to this element. Zero has none.
 pub fn Element.log(self) -> Int? {
+  spec generator = @field.generator().number()
   claim (result is none) == @is_zero()
+  claim if result is some(log) {
+    0 <= log < @field.size() - 1 and @field.model().power(generator, log) == @number()
+  }
+
+  claim every exponent in 0..(result else 0) {
+    @field.model().power(generator, exponent) != @number()
+  } by {
+    powers_differ(@field.model(), generator, exponent, result else 0)
+  }
 
   if @is_zero() { none } else { logarithms.log(@field.arithmetic, @value) }
 }
@@ -156,7 +188,12 @@ pub fn Element.order(self) -> Int? {
 // Of the elements whose square is this one, the one with the smaller number. The other is its
 // negation. Returns none if this isn't a square.
 pub fn Element.square_root(self) -> Element? {
+  claim if result is some(root) {
+    root.field == @field and @field.model().product(root.number(), root.number()) == @number()
+  }
+
   root = try @root(2)
+  proof both_roots_square(@field.model(), root.value)
   Element.of(@field, min(root.value, root.negated().value))
 }
 
@@ -166,9 +203,15 @@ pub fn Element.root(self, index: Int) -> Element? {
   require index >= 1
 
   claim if result is some(root) { root.power(index) == self }
+  claim if result is some(root) {
+    root.field == @field and @field.model().power(root.number(), index) == @number()
+  }
 
+  proof powers_of_zero(@field.model(), index)
   if @is_zero() { return self }
-  Element.of(@field, try one_root(@field.arithmetic, @value, index))
+  root = Element.of(@field, try one_root(@field.arithmetic, @value, index))
+  proof reduced_exponent(@field.model(), @field.arithmetic.generator, root.value, index)
+  root
 }
 
 // All the elements whose power by this index is this one, in the order of their numbers. There can

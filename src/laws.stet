@@ -488,3 +488,20 @@ internal proof fn powers_repeat(m: Model, base: Int, period: Int, exponent: Int)
   exponents_add(m, base, exponent % period, period * laps)
   times_one(m, m.power(base, exponent % period))
 }
+
+internal proof fn negation_undoes_itself(m: Model, a: Int) {
+  require m.has(a)
+
+  spec twice = m.negation(m.negation(a))
+  claim twice == a
+
+  prove every place in 0..m.degree { m.agree(m.at(twice, place), m.at(a, place)) } by {
+    once = m.at(m.negation(a), place)
+    negation_at(m, a, place)
+    negation_at(m, m.negation(a), place)
+    agree_by_sum(m, 0, 0, -1, once, -m.at(a, place))
+    agree_through(m, m.at(twice, place), -once, m.at(a, place))
+  }
+
+  same_polynomial(m, twice, a)
+}

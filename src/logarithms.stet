@@ -5,11 +5,17 @@ import ./integers { product_of }
 
 // Returns the least exponent that takes the generator to `a`.
 internal fn log(field: Arithmetic, a: u32) -> Int {
-  if field.tables is some(tables) {
-    tables.log(a)
-  } else {
-    subgroup_log(field, a, field.period_factors)
+  claim 0 <= result < field.period() and field.model().power(field.generator, result) == a
+
+  if field.tables is some(tables) { return tables.log(a) }
+  found = subgroup_log(field, a, field.period_factors)
+
+  // That search isn't proved, and one more power costs little beside it.
+  if not 0 <= found < field.period() or field.power(field.generator, found) != a {
+    panic("the generator's power by a log is the element")
   }
+
+  found
 }
 
 // Returns the log of a member of the subgroup whose order has these prime factors. The base is that

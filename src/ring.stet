@@ -102,7 +102,7 @@ internal fn Ring.power(self, base: u32, exponent: Int) -> u32 {
 internal fn Ring.inverse(self, a: u32) -> u32 {
   require 0 < a < @size
 
-  claim @multiply(a, result) == 1
+  claim result < @size and @multiply(a, result) == 1
 
   inverse = match @method {
     :integers => return inverse_mod(a, @size) else panic("a prime has no factors")
@@ -111,6 +111,6 @@ internal fn Ring.inverse(self, a: u32) -> u32 {
   }
 
   // Those two methods aren't proved, and one more product costs little beside either.
-  if @multiply(a, inverse) != 1 { panic("an element times its inverse is one") }
+  if inverse >= @size or @multiply(a, inverse) != 1 { panic("an element times its inverse is one") }
   inverse
 }
