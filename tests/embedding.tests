@@ -1,5 +1,5 @@
 import finitefield { DifferentFields, Element, Embedding, Field, NotASubfield, Polynomial }
-import ./samples { every_field, field_modulo, nonzero_elements, small_field }
+import ./samples { every_field, field_modulo, field_of_any_size, nonzero_elements, small_field }
 
 fn small_embedding() -> Embedding {
   (prime, degree, multiple) =
@@ -89,6 +89,12 @@ test "a field's map into itself changes nothing" {
   expect field.elements().all(a => map.apply(a) == a)
 }
 
+test "a field of any size maps into itself unchanged" {
+  field = field_of_any_size()
+  map = Embedding.new(field, field)
+  expect nonzero_elements(field, 4).all(a => map.apply(a) == a)
+}
+
 test "a field that doesn't fit is refused" {
   source = each(Field.new(2, 3), Field.new(2, 8), Field.new(3))
   expect Embedding.new(source, Field.new(2, 4)) fails NotASubfield { .. }
@@ -107,11 +113,17 @@ fn expect_joined(bottom: Field, middle: Field, top: Field) -> Bool {
   first = Embedding.new(bottom, middle)
   second = Embedding.new(middle, top)
   both = first.then(second)
-  expect bottom.elements().all(a => both.apply(a) == second.apply(first.apply(a)))
-  expect bottom.elements().all(a => both.preimage(both.apply(a)) == a)
+  elements = if bottom.size() <= 256 {
+    bottom.elements().list()
+  } else {
+    nonzero_elements(bottom, 8)
+  }
+
+  expect elements.all(a => both.apply(a) == second.apply(first.apply(a)))
+  expect elements.all(a => both.preimage(both.apply(a)) == a)
 
   direct = Embedding.new(bottom, top)
-  bottom.elements().any(a => both.apply(a) != direct.apply(a))
+  elements.any(a => both.apply(a) != direct.apply(a))
 }
 
 test "a joined map does what its two parts do" {
@@ -128,6 +140,14 @@ test "a joined map does what its two parts do, even where the direct map doesn't
 
   // Otherwise these towers couldn't tell the two maps apart.
   expect differing > 0
+}
+
+test "a joined map does what its two parts do between large fields" {
+  (prime, degree, tail) = each((2, 32, 0x8d), (3, 11, 11))
+  field = Field.new(prime, degree)
+
+  // Going there and back needn't bring an element home.
+  expect expect_joined(field, field_modulo(prime, degree, tail), field)
 }
 
 test "from GF(4) to GF(256), x goes to 215 through GF(16) and to 214 directly" {
@@ -148,6 +168,27 @@ test "a preimage undoes a map between large fields" {
   map = large_embedding()
   for a in nonzero_elements(map.source, 4) { expect map.preimage(map.apply(a)) == a }
   expect (map.preimage(map.target.generator()) is none) == (map.source.size() < map.target.size())
+}
+
+test "an element that's one term away from the subfield has a preimage only if it's inside too" {
+  map = large_embedding()
+  image = map.apply(map.source.generator())
+  for place in 0..map.target.degree() {
+    b = image.plus(map.target.element(map.target.prime().pow(place)))
+
+    // The subfield is the elements that this power leaves alone.
+    origin = map.preimage(b)
+    expect (origin is not none) == (b.power(map.source.size()) == b)
+    if origin is some(a) { expect map.apply(a) == b }
+  }
+}
+
+test "only an image has a preimage, under every modulus of a small field" {
+  (prime, degree, multiple) = each((2, 2, 4), (2, 3, 6), (3, 2, 4))
+  for target in every_field(prime, multiple) {
+    map = Embedding.new(Field.new(prime, degree), target)
+    expect target.elements().filter_map(b => map.preimage(b)).size == map.source.size()
+  }
 }
 
 test "a minimal polynomial over a subfield has the element as a root, and the lowest degree" {
