@@ -1,5 +1,5 @@
 import finitefield { Field, Polynomial }
-import ./plain
+import ./plain { Plain }
 
 fn described(prime: Int, degree: Int) -> Text { "{Field.new(prime, degree)}" }
 
@@ -10,6 +10,23 @@ test described {
   2, 8  => "GF(2^8) modulo x^8 + x^4 + x^3 + x^2 + 1"
   3, 2  => "GF(3^2) modulo x^2 + x + 2"
   2, 32 => "GF(2^32) modulo x^32 + x^7 + x^5 + x^3 + x^2 + x + 1"
+}
+
+// Numbers that callers have saved depend on this choice.
+test "the modulus that the package finds is the first primitive one" {
+  (prime, degree) =
+    each((2, 5), (2, 17), (3, 5), (3, 11), (5, 2), (5, 3), (7, 4), (41, 2), (257, 2))
+  size = prime.pow(degree)
+  var tail = 0
+  while (Plain { prime, modulus: plain.monic(prime, degree, tail) }).order(prime) != size - 1 {
+    tail += 1
+  }
+
+  expect Field.new(prime, degree).modulus().coefficients == plain.monic(prime, degree, tail)
+}
+
+test "a field without tables lists all its elements" {
+  expect Field.new(65_537).elements().map(a => a.number()) == List.filled_by(65_537, n => n)
 }
 
 test "a field has the size that was asked for" {

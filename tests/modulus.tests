@@ -1,6 +1,6 @@
 import finitefield { DifferentFields, Field, Polynomial }
 import ./plain
-import ./samples { every_field }
+import ./samples { every_field, field_modulo }
 
 test "the field of AES has its own products and generator" {
   aes = Field.new(2, 8, Polynomial.from_bits(0x11b))
@@ -39,6 +39,51 @@ test "just the irreducible polynomials are accepted, and each refusal has its ev
   }
 
   expect accepted == irreducible_count
+}
+
+// Multiplies some irreducible polynomials together, and expects one of the lowest degree back.
+fn expect_smallest_factor(prime: Int, factors: [List<Int>]) {
+  var whole: List<Int> = [1]
+  for factor in factors { whole = plain.product(whole, factor, prime) }
+  expect Field.new(prime, whole.size - 1, Polynomial.new(whole)) fails :reducible(evidence)
+    and factors.has(evidence.factor.coefficients)
+    and factors.all(factor => evidence.factor.coefficients.size <= factor.size)
+    and plain.product(evidence.factor.coefficients, evidence.cofactor.coefficients, prime) == whole
+}
+
+test "a large polynomial is refused, whatever the degree of its smallest factor" {
+  (prime, top_degree) = each((2, 32), (3, 20), (5, 13), (7, 11), (251, 4), (65_521, 2))
+  degree = each(1..top_degree / 2 + 1)
+  field = Field.new(prime, degree)
+  low = field.modulus().coefficients
+  expect_smallest_factor(prime, [low, Field.new(prime, top_degree - degree).modulus().coefficients])
+  expect_smallest_factor(prime, [low, low])
+
+  // Two factors of the lowest degree have to be told apart, even where there's a third.
+  other = field.generator().inverse().minimal_polynomial().coefficients
+  expect_smallest_factor(prime, [low, other])
+  if 3 * degree < top_degree {
+    third = Field.new(prime, top_degree - 2 * degree).modulus().coefficients
+    expect_smallest_factor(prime, [low, other, third])
+  }
+}
+
+test "a multiple of a modulus gives the same field, and a multiple of a product the same factor" {
+  (prime, degree) = each((5, 1), (5, 2), (3, 4))
+  for tail in 0..prime.pow(degree) {
+    for scale in 2..prime {
+      scaled = Polynomial.new(plain.product(plain.monic(prime, degree, tail), [scale], prime))
+      field = field_modulo(prime, degree, tail) catch :reducible(original) {
+        expect Field.new(prime, degree, scaled) fails :reducible(evidence)
+          and evidence.polynomial == scaled
+          and evidence.factor == original.factor
+          and evidence.factor.coefficients.last() == 1
+        continue
+      }
+
+      expect Field.new(prime, degree, scaled) == field
+    }
+  }
 }
 
 test "a field's own modulus builds it again" {

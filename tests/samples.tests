@@ -67,6 +67,7 @@ fn default_field(shapes: [(Int, Int)]) -> Field {
 fn supplied_field(moduli: [(Int, Int, Int)]) -> Field {
   (prime, degree, tail) = each(moduli)
   field = field_modulo(prime, degree, tail)
+  expect field.modulus().coefficients == plain.monic(prime, degree, tail)
   expect not field.modulus().at(field.generator()).is_zero()
   field
 }
