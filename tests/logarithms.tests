@@ -57,7 +57,9 @@ test "any element has a log, and the plain model's order, in a field of any size
 test "a log to another base is the least one, in a field of any size" {
   for a in nonzero_elements(field_of_any_size(), 1) {
     base = a.power(6)
-    expect base.power(1000).log_base(base) == 1000 % (try base.order())
+    order = try base.order()
+    expect base.power(1000).log_base(base) == 1000 % order
+    expect base.inverse().log_base(base) == order - 1
   }
 }
 
@@ -66,6 +68,15 @@ test "a log is found where the period has no small factors to help" {
   field = Field.new(4_294_967_087)
   expect field.generator().power(2_147_483_542).log() == 2_147_483_542
   expect field.generator().log_base(field.generator().power(2)) is none
+}
+
+// One less than this prime is 3 * 2^30.
+test "orders and logs are found where the period has the most factors" {
+  field = Field.new(3_221_225_473)
+  for twos in 0..=30 {
+    a = field.generator().power(1 << twos)
+    expect a.order() == 3 << (30 - twos) and a.log() == 1 << twos
+  }
 }
 
 test "a base from another field is refused" {

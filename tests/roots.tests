@@ -1,4 +1,4 @@
-import finitefield { Field }
+import finitefield { Element, Field }
 import ./samples { field_of_any_size, nonzero_elements, small_field }
 
 test "the roots in a small field are the ones that a search finds" {
@@ -25,6 +25,11 @@ test "a square has a root in a field of any size, and a non-square has none" {
   }
 }
 
+fn expect_different_roots(roots: [Element], index: Int, power: Element) {
+  expect roots.all(root => root.power(index) == power)
+  for i in 1..roots.size { expect roots[i - 1].number() < roots[i].number() }
+}
+
 test "an element is among the roots of its power, in a field of any size" {
   field = field_of_any_size()
   for a in nonzero_elements(field, 1) {
@@ -34,8 +39,24 @@ test "an element is among the roots of its power, in a field of any size" {
       if index < 1000 {
         roots = power.roots(index)
         expect roots.has(a) and roots.size == index.gcd(field.size() - 1)
+        expect_different_roots(roots, index, power)
       }
     }
+  }
+}
+
+test "the largest indexes have all their roots, and only a power has any" {
+  field = field_of_any_size()
+  index = each((1 << 40) + 2, 3 << 61, Int.max_value())
+  count = index.gcd(field.size() - 1)
+  expect (field.generator().root(index) is none) == (count > 1)
+
+  power = field.generator().power(index)
+  expect (try power.root(index)).power(index) == power
+  if count < 1000 {
+    roots = power.roots(index)
+    expect roots.size == count
+    expect_different_roots(roots, index, power)
   }
 }
 
