@@ -68,7 +68,11 @@ pub fn Field.prime(self) -> Int { @arithmetic.ring.prime }
 pub fn Field.degree(self) -> Int { @arithmetic.ring.degree }
 
 // How many elements the field has, including zero.
-pub fn Field.size(self) -> Int { @arithmetic.ring.size }
+pub fn Field.size(self) -> Int {
+  claim result == @prime().power(@degree())
+
+  @arithmetic.ring.size
+}
 
 // What the claims mean by this field's sums and products.
 internal spec fn Field.model(self) -> Model {
