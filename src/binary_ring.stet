@@ -1,9 +1,8 @@
 // Polynomials over GF(2) modulo a fixed one, with a bit for each coefficient.
 
 import ./carryless { carryless, carryless_product, carryless_step }
-import ./digits { digit, next_digit }
-import ./laws { constant_at, product_by_horner, times_zero }
-import ./model { Model, agree_by_sum, agree_through, same_polynomial, sum_at }
+import ./laws { product_by_horner, times_zero }
+import ./model { Model, agree_through, same_polynomial, sum_at }
 
 part proofs/binary_ring
 
@@ -29,8 +28,9 @@ internal fn BinaryRing.new(degree: BinaryDegree, tail: u32) -> BinaryRing {
   modulus = (u64(1) << degree) | tail
   var rest = u64(tail), quotient: u32 = 0
   for place in reverse 0..degree {
+    // Each pass divides the next power of x, and finds one more bit of the quotient.
     invariant rest == wrapped_power(degree, tail, degree - place)
-    invariant is_quotient_from(degree, tail, quotient, place)
+      and is_quotient_from(degree, tail, quotient, place)
 
     proof division_step(degree, tail, rest, quotient, place)
     rest <<= 1

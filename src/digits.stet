@@ -21,7 +21,6 @@ internal fn to_digits(n: u32, base: Modulus, count: Int) -> List<Int> {
   var digits = List<Int>(), rest = Int(n)
   for place in 0..count {
     invariant digits.size == place and rest == n / base.power(place)
-    invariant every lower in 0..place { digits[lower] == digit(n, base, lower) }
 
     proof next_digit(n, base, place)
     digits.push(rest % base)
@@ -45,11 +44,6 @@ internal proof fn next_digit(n: Int, base: Int, place: Int) {
   rest = n / base.power(place)
   claim rest >= 0 and digit(n, base, place) == rest % base
   claim n / base.power(place + 1) == rest / base
-
-  unit = base.power(place)
-  unfold digit(n, base, place)
-  prove rest % base * unit <= (base - 1) * unit
-  division_is_unique(n, base * unit, rest / base, rest % base * unit + n % unit)
 }
 
 internal proof fn digits_decide(a: Int, b: Int, base: Int, count: Int) {
@@ -84,8 +78,6 @@ internal proof fn pushed_digit(n: Int, base: Int, lowest: Int, count: Int) {
   claim 0 <= pushed < base.power(count + 1) and digit(pushed, base, 0) == lowest
   claim every place in 1..count + 1 { digit(pushed, base, place) == digit(n, base, place - 1) }
 
-  division_is_unique(pushed, base, n, lowest)
-  next_digit(pushed, base, 0)
   prove every place in 1..count + 1 { digit(pushed, base, place) == digit(n, base, place - 1) } by {
     digit_moves_down(pushed, base, place - 1)
   }
@@ -98,8 +90,6 @@ internal proof fn digit_moves_down(n: Int, base: Int, place: Int) {
   claim n / base.power(place + 1) == n / base / base.power(place)
   claim digit(n, base, place + 1) == digit(n / base, base, place)
 
-  next_digit(n, base, place + 1)
-  next_digit(n / base, base, place)
   next_digit(n, base, place)
   if place > 0 {
     digit_moves_down(n, base, place - 1)

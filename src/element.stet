@@ -3,11 +3,11 @@
 import ./conjugates { minimal_polynomial }
 import ./digits { to_digits }
 import ./field { Field }
-import ./generators { every_cycle_fits, generates, period, powers_differ, product_is_nonzero }
+import ./generators { every_cycle_fits, generates, period, powers_differ }
 import ./integers { divide_mod }
 import ./laws {
   exponents_add, negation_undoes_itself, next_power, powers_repeat, product_associates,
-  product_commutes, product_distributes, times_minus_one, times_one, times_zero,
+  product_commutes, times_minus_one, times_one, times_zero,
 }
 import ./logarithms
 import ./model { Model }
@@ -207,7 +207,6 @@ pub fn Element.root(self, index: Int) -> Element? {
     root.field == @field and @field.model().power(root.number(), index) == @number()
   }
 
-  proof powers_of_zero(@field.model(), index)
   if @is_zero() { return self }
   root = Element.of(@field, try one_root(@field.arithmetic, @value, index))
   proof reduced_exponent(@field.model(), @field.arithmetic.generator, root.value, index)

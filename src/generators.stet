@@ -2,9 +2,7 @@
 // claims use this.
 
 import ./integers { are_prime_factors }
-import ./laws {
-  exponents_add, exponents_multiply, powers_of_one, powers_repeat, times_one, times_zero,
-}
+import ./laws { exponents_add, exponents_multiply, powers_of_one, powers_repeat, times_zero }
 import ./model { Model }
 
 // The number of nonzero values.
@@ -29,7 +27,6 @@ internal proof fn factors_decide(m: Model, g: Int, factors: [Int]) {
   }
 
   if m.has(g) and are_prime_factors(factors, period(m)) {
-    prove every factor in factors { 1 <= period(m) / factor < period(m) }
     if m.power(g, period(m)) == 1
         and every factor in factors { m.power(g, period(m) / factor) != 1 } {
       prove every exponent in 1..period(m) { m.power(g, exponent) != 1 } by {
@@ -54,8 +51,6 @@ proof fn no_shorter_cycle(m: Model, g: Int, factors: [Int], exponent: Int) {
     } else {
       laps = period(m) / exponent
       division_is_unique(period(m), laps, exponent, 0)
-      prove 2 <= laps <= period(m)
-      prove any factor in factors { laps % factor == 0 }
       if factors.first_where(factor => laps % factor == 0) is some(factor) {
         division_is_unique(period(m), factor, exponent * (laps / factor), 0)
         exponents_multiply(m, g, exponent, laps / factor)
@@ -70,7 +65,6 @@ internal proof fn powers_differ(m: Model, g: Int, low: Int, high: Int) {
 
   claim m.power(g, low) != m.power(g, high)
 
-  exponents_add(m, g, low, period(m) - high)
   exponents_add(m, g, high, period(m) - high)
 }
 
@@ -96,6 +90,7 @@ internal proof fn powers_reach(m: Model, g: Int, a: Int) {
     power_is_nonzero(m, g, exponent)
   }
 
+  // No two of them are equal.
   prove every high in 0..period(m) {
     every low in 0..high { m.power(g, low) != m.power(g, high) }
   } by {

@@ -68,7 +68,6 @@ internal fn prime_factors(n: Modulus) -> List<Int> {
     decreases rest
 
     factor = smallest_factor(rest)
-    proof both_parts_divide(n, rest, factor)
     prove every divisor in 2..n + 1 {
       if rest % divisor == 0 and divisor % factor != 0 { rest / factor % divisor == 0 }
     } by {
@@ -86,9 +85,6 @@ proof fn both_parts_divide(n: Int, divisor: Int, part: Int) {
   require n >= 1, 1 <= part <= divisor, n % divisor == 0, divisor % part == 0
 
   claim divisor / part >= 1 and n % part == 0 and n % (divisor / part) == 0
-
-  division_is_unique(n, part, n / divisor * (divisor / part), 0)
-  division_is_unique(n, divisor / part, n / divisor * part, 0)
 }
 
 // Euclid's lemma, for n's smallest factor.
@@ -117,9 +113,7 @@ proof fn smaller_multiple(n: Int, factor: Int, divisor: Int, multiple: Int, quot
 
   claim n / factor % divisor == 0
 
-  if multiple == 1 {
-    division_is_unique(n / factor, divisor, quotient, 0)
-  } else if factor % multiple == 0 {
+  if factor % multiple == 0 {
     both_parts_divide(n, factor, multiple)
   } else {
     smaller_multiple(

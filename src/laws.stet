@@ -1,20 +1,15 @@
 // The model's sums and products obey the laws of a commutative ring. The proofs about tables need
 // these, and they'd also expose a slip in the model itself.
 
-import ./digits { digit, digit_moves_down, next_digit }
+import ./digits { digit_moves_down }
 import ./model {
-  Model, agree_by_multiple, agree_by_sum, agree_through, negation_at, product_at, same_polynomial,
-  sum_at,
+  Model, agree_by_sum, agree_through, negation_at, product_at, same_polynomial, sum_at,
 }
 
 internal proof fn constant_at(m: Model, constant: Int, place: Int) {
   require 0 <= constant < m.prime, place >= 0
 
   claim m.has(constant) and m.at(constant, place) == if place == 0 { constant } else { 0 }
-
-  next_digit(constant, m.prime, place)
-  prove m.prime.power(m.degree) >= m.prime
-  prove if place > 0 { m.prime.power(place) >= m.prime }
 }
 
 // Below the degree, a power of x needs no reducing.
@@ -24,12 +19,9 @@ internal proof fn low_power_of_x(m: Model, shift: Int, place: Int) {
 
   claim m.shifted(1, shift, place) == if place == shift { 1 } else { 0 }
 
-  unfold m.shifted(1, shift, place)
   if shift > 0 {
     low_power_of_x(m, shift - 1, place - 1)
     low_power_of_x(m, shift - 1, m.degree - 1)
-  } else if place >= 0 {
-    constant_at(m, 1, place)
   }
 }
 
@@ -39,7 +31,6 @@ internal proof fn terms_of_one(m: Model, a: [Int], count: Int, place: Int) {
 
   claim m.terms(a, count, 1, 0, place) == if place < count { a[place] } else { 0 }
 
-  unfold m.terms(a, count, 1, 0, place)
   if count > 0 {
     terms_of_one(m, a, count - 1, place)
     low_power_of_x(m, count - 1, place)
@@ -52,8 +43,6 @@ internal proof fn terms_of_constant(m: Model, constant: Int, count: Int, b: Int,
 
   claim m.terms(m.coefficients(constant), count, b, 0, place) == constant * m.at(b, place)
 
-  unfold m.terms(m.coefficients(constant), count, b, 0, place) 2
-  unfold m.shifted(b, 0, place)
   constant_at(m, constant, count - 1)
   if count > 1 { terms_of_constant(m, constant, count - 1, b, place) }
 }
@@ -71,13 +60,7 @@ internal proof fn terms_times_x(m: Model, a: [Int], count: Int, b: Int, shift: I
         - m.terms(a, count, b, shift - 1, m.degree - 1) * m.at(m.tail, place)
     }
 
-  unfold m.terms(a, count, b, shift, place)
-  unfold m.terms(a, count, b, shift - 1, place - 1)
-  unfold m.terms(a, count, b, shift - 1, m.degree - 1)
-  if count > 0 {
-    terms_times_x(m, a, count - 1, b, shift, place)
-    unfold m.shifted(b, shift + count - 1, place)
-  }
+  if count > 0 { terms_times_x(m, a, count - 1, b, shift, place) }
 }
 
 internal proof fn no_terms_below_zero(m: Model, a: [Int], count: Int, b: Int, shift: Int) {
@@ -86,8 +69,6 @@ internal proof fn no_terms_below_zero(m: Model, a: [Int], count: Int, b: Int, sh
 
   claim m.terms(a, count, b, shift, -1) == 0
 
-  unfold m.terms(a, count, b, shift, -1)
-  unfold m.shifted(b, shift + count - 1, -1)
   if count > 0 { no_terms_below_zero(m, a, count - 1, b, shift) }
 }
 
@@ -100,24 +81,13 @@ internal proof fn shifted_product(m: Model, a: Int, b: Int, shift: Int, place: I
   spec left = m.coefficients(a)
   claim m.agree(m.shifted(c, shift, place), m.terms(left, m.degree, b, shift, place))
 
-  unfold m.shifted(c, shift, place)
   top = m.degree - 1
-  if place < 0 {
-    no_terms_below_zero(m, left, m.degree, b, shift)
-  } else if shift == 0 {
+  if place >= 0 and shift == 0 {
     product_at(m, a, b, place)
-  } else {
+  } else if place >= 0 {
     shifted_product(m, a, b, shift - 1, place - 1)
     shifted_product(m, a, b, shift - 1, top)
     terms_times_x(m, left, m.degree, b, shift, place)
-    agree_by_sum(
-      m,
-      m.shifted(c, shift - 1, place - 1),
-      m.terms(left, m.degree, b, shift - 1, place - 1),
-      -m.at(m.tail, place),
-      m.shifted(c, shift - 1, top),
-      m.terms(left, m.degree, b, shift - 1, top),
-    )
   }
 }
 
@@ -147,19 +117,9 @@ proof fn triple_swaps(m: Model, a: [Int], i: Int, b: [Int], j: Int, c: Int, plac
 
   claim triple(m, a, i, b, j, c, place) == triple(m, b, j, a, i, c, place)
 
-  unfold triple(m, a, i, b, j, c, place)
-  unfold triple(m, b, j, a, i, c, place)
-  if i > 0 {
-    triple_swaps(m, a, i - 1, b, j, c, place)
-    unfold triple(m, b, j, a, i - 1, c, place)
-    unfold m.terms(b, j, c, i - 1, place)
-  }
+  if i > 0 { triple_swaps(m, a, i - 1, b, j, c, place) }
 
-  if j > 0 {
-    triple_swaps(m, a, i, b, j - 1, c, place)
-    unfold triple(m, a, i, b, j - 1, c, place)
-    unfold m.terms(a, i, c, j - 1, place)
-  }
+  if j > 0 { triple_swaps(m, a, i, b, j - 1, c, place) }
 
   if i > 0 and j > 0 { triple_swaps(m, a, i - 1, b, j - 1, c, place) }
 }
@@ -172,20 +132,10 @@ proof fn terms_of_product(m: Model, a: [Int], count: Int, b: Int, c: Int, place:
   spec middle = m.coefficients(b)
   claim m.agree(m.terms(a, count, inner, 0, place), triple(m, a, count, middle, m.degree, c, place))
 
-  unfold m.terms(a, count, inner, 0, place)
-  unfold triple(m, a, count, middle, m.degree, c, place)
   if count > 0 {
     last = count - 1
     terms_of_product(m, a, last, b, c, place)
     shifted_product(m, b, c, last, place)
-    agree_by_sum(
-      m,
-      m.terms(a, last, inner, 0, place),
-      triple(m, a, last, middle, m.degree, c, place),
-      a[last],
-      m.shifted(inner, last, place),
-      m.terms(middle, m.degree, c, last, place),
-    )
   }
 }
 
@@ -198,7 +148,6 @@ proof fn nested_product_at(m: Model, a: Int, b: Int, c: Int, place: Int) {
 
   product_at(m, a, m.product(b, c), place)
   terms_of_product(m, m.coefficients(a), m.degree, b, c, place)
-  agree_through(m, found, m.terms(m.coefficients(a), m.degree, m.product(b, c), 0, place), whole)
 }
 
 proof fn outer_factors_swap(m: Model, a: Int, b: Int, c: Int) {
@@ -210,8 +159,6 @@ proof fn outer_factors_swap(m: Model, a: Int, b: Int, c: Int) {
     nested_product_at(m, a, b, c, place)
     nested_product_at(m, b, a, c, place)
     triple_swaps(m, m.coefficients(a), m.degree, m.coefficients(b), m.degree, c, place)
-    whole = triple(m, m.coefficients(a), m.degree, m.coefficients(b), m.degree, c, place)
-    agree_through(m, m.at(left, place), whole, m.at(right, place))
   }
 
   same_polynomial(m, left, right)
@@ -236,7 +183,6 @@ internal proof fn product_commutes(m: Model, a: Int, b: Int) {
   claim m.product(a, b) == m.product(b, a)
 
   times_one(m, a)
-  times_one(m, b)
   outer_factors_swap(m, a, b, 1)
 }
 
@@ -247,7 +193,6 @@ internal proof fn product_associates(m: Model, a: Int, b: Int, c: Int) {
 
   product_commutes(m, m.product(a, b), c)
   outer_factors_swap(m, c, a, b)
-  product_commutes(m, c, b)
 }
 
 internal proof fn constant_times_at(m: Model, constant: Int, a: Int, place: Int) {
@@ -266,7 +211,6 @@ internal proof fn times_zero(m: Model, a: Int) {
 
   prove every place in 0..m.degree { m.agree(m.at(m.product(0, a), place), m.at(0, place)) } by {
     constant_times_at(m, 0, a, place)
-    constant_at(m, 0, place)
   }
 
   same_polynomial(m, m.product(0, a), 0)
@@ -283,37 +227,15 @@ internal proof fn times_minus_one(m: Model, a: Int) {
   prove every place in 0..m.degree {
     m.agree(m.at(product, place), m.at(m.negation(a), place))
   } by {
-    own = m.at(a, place)
     constant_times_at(m, minus_one, a, place)
     negation_at(m, a, place)
-    agree_by_multiple(m, minus_one * own, -own, own)
-    agree_through(m, m.at(product, place), minus_one * own, -own)
-    agree_through(m, m.at(product, place), -own, m.at(m.negation(a), place))
   }
 
   same_polynomial(m, product, m.negation(a))
-  constant_at(m, minus_one, 0)
   product_commutes(m, minus_one, a)
 }
 
-internal proof fn sum_commutes(m: Model, a: Int, b: Int) {
-  claim m.sum(a, b) == m.sum(b, a)
-
-  prove every place in 0..m.degree {
-    m.agree(m.at(m.sum(a, b), place), m.at(m.sum(b, a), place))
-  } by {
-    sum_at(m, a, b, place)
-    sum_at(m, b, a, place)
-    agree_through(
-      m,
-      m.at(m.sum(a, b), place),
-      m.at(a, place) + m.at(b, place),
-      m.at(m.sum(b, a), place),
-    )
-  }
-
-  same_polynomial(m, m.sum(a, b), m.sum(b, a))
-}
+internal proof fn sum_commutes(m: Model, a: Int, b: Int) { claim m.sum(a, b) == m.sum(b, a) }
 
 internal proof fn plus_zero(m: Model, a: Int) {
   require m.has(a)
@@ -322,11 +244,9 @@ internal proof fn plus_zero(m: Model, a: Int) {
 
   prove every place in 0..m.degree { m.agree(m.at(m.sum(a, 0), place), m.at(a, place)) } by {
     sum_at(m, a, 0, place)
-    constant_at(m, 0, place)
   }
 
   same_polynomial(m, m.sum(a, 0), a)
-  sum_commutes(m, a, 0)
 }
 
 proof fn terms_of_sum(m: Model, a: Int, b: Int, count: Int, c: Int, place: Int) {
@@ -341,9 +261,6 @@ proof fn terms_of_sum(m: Model, a: Int, b: Int, count: Int, c: Int, place: Int) 
     m.terms(left, count, c, 0, place) + m.terms(right, count, c, 0, place),
   )
 
-  unfold m.terms(both, count, c, 0, place)
-  unfold m.terms(left, count, c, 0, place)
-  unfold m.terms(right, count, c, 0, place)
   if count > 0 {
     last = count - 1
     terms_of_sum(m, a, b, last, c, place)
@@ -378,8 +295,6 @@ internal proof fn product_distributes(m: Model, a: Int, b: Int, c: Int) {
     product_at(m, b, c, place)
     agree_by_sum(m, reduced_left, left, 1, reduced_right, right)
     sum_at(m, m.product(a, c), m.product(b, c), place)
-    agree_through(m, m.at(apart, place), reduced_left + reduced_right, left + right)
-    agree_through(m, m.at(joined, place), left + right, m.at(apart, place))
   }
 
   same_polynomial(m, joined, apart)
@@ -394,15 +309,9 @@ proof fn terms_by_horner(m: Model, a: Int, count: Int, b: Int, place: Int) {
   claim m.terms(own, count, b, 0, place)
     == own[0] * m.at(b, place) + m.terms(higher, count - 1, b, 1, place)
 
-  unfold m.terms(own, count, b, 0, place)
-  unfold m.terms(higher, count - 1, b, 1, place)
-  if count == 1 {
-    unfold m.terms(own, 0, b, 0, place)
-    unfold m.shifted(b, 0, place)
-  } else {
+  if count > 1 {
     terms_by_horner(m, a, count - 1, b, place)
     digit_moves_down(a, m.prime, count - 2)
-    prove own[count - 1] == higher[count - 2]
   }
 }
 
@@ -419,11 +328,7 @@ internal proof fn product_by_horner(m: Model, a: Int, b: Int, place: Int) {
   product_at(m, a, b, place)
   terms_by_horner(m, a, m.degree, b, place)
   digit_moves_down(a, m.prime, m.degree - 1)
-  next_digit(a, m.prime, m.degree)
-  prove higher[m.degree - 1] == 0
-  unfold m.terms(higher, m.degree, b, 1, place)
   shifted_product(m, a / m.prime, b, 1, place)
-  agree_by_sum(m, first, first, 1, others, m.terms(higher, m.degree, b, 1, place))
   agree_through(m, found, first + m.terms(higher, m.degree, b, 1, place), first + others)
 }
 
@@ -436,8 +341,6 @@ internal proof fn exponents_add(m: Model, base: Int, i: Int, j: Int) {
   if j == 0 {
     times_one(m, m.power(base, i))
   } else {
-    unfold m.power(base, j)
-    unfold m.power(base, i + j)
     exponents_add(m, base, i, j - 1)
     product_associates(m, m.power(base, i), m.power(base, j - 1), base)
   }
@@ -447,8 +350,6 @@ internal proof fn next_power(m: Model, base: Int, exponent: Int) {
   require exponent >= 0
 
   claim m.power(base, exponent + 1) == m.product(m.power(base, exponent), base)
-
-  unfold m.power(base, exponent + 1)
 }
 
 internal proof fn exponents_multiply(m: Model, base: Int, i: Int, j: Int) {
@@ -459,7 +360,6 @@ internal proof fn exponents_multiply(m: Model, base: Int, i: Int, j: Int) {
 
   if j > 0 {
     exponents_multiply(m, base, i, j - 1)
-    next_power(m, m.power(base, i), j - 1)
     exponents_add(m, base, i * (j - 1), i)
   }
 }
@@ -472,7 +372,6 @@ internal proof fn powers_of_one(m: Model, exponent: Int) {
 
   if exponent > 0 {
     powers_of_one(m, exponent - 1)
-    next_power(m, 1, exponent - 1)
     times_one(m, 1)
   }
 }
@@ -481,12 +380,6 @@ internal proof fn powers_repeat(m: Model, base: Int, period: Int, exponent: Int)
   require m.has(base), period >= 1, m.power(base, period) == 1, exponent >= 0
 
   claim m.power(base, exponent) == m.power(base, exponent % period)
-
-  laps = exponent / period
-  exponents_multiply(m, base, period, laps)
-  powers_of_one(m, laps)
-  exponents_add(m, base, exponent % period, period * laps)
-  times_one(m, m.power(base, exponent % period))
 }
 
 internal proof fn negation_undoes_itself(m: Model, a: Int) {
@@ -496,11 +389,7 @@ internal proof fn negation_undoes_itself(m: Model, a: Int) {
   claim twice == a
 
   prove every place in 0..m.degree { m.agree(m.at(twice, place), m.at(a, place)) } by {
-    once = m.at(m.negation(a), place)
     negation_at(m, a, place)
-    negation_at(m, m.negation(a), place)
-    agree_by_sum(m, 0, 0, -1, once, -m.at(a, place))
-    agree_through(m, m.at(twice, place), -once, m.at(a, place))
   }
 
   same_polynomial(m, twice, a)

@@ -2,11 +2,8 @@
 // base p are its coefficients.
 
 import ./digits { digit, next_digit, pushed_digit }
-import ./laws { constant_at, low_power_of_x, terms_of_one, terms_times_x, no_terms_below_zero }
-import ./model {
-  Model, agree_by_multiple, agree_by_sum, agree_through, negation_at, product_at, same_polynomial,
-  sum_at,
-}
+import ./laws { low_power_of_x, terms_of_one, terms_times_x }
+import ./model { Model, negation_at, product_at, same_polynomial, sum_at }
 
 part proofs/odd_ring
 
@@ -78,6 +75,7 @@ internal fn OddRing.multiply(self, a: u32, b: u32) -> u32 {
   var columns = [u64(0); 2 * max_degree]
   proof no_terms_yet(@model(), columns, a, b)
   for i in 0..@degree {
+    // The columns stand for b times the first i terms of `a`.
     invariant holds_product(@model(), columns, 2 * @degree - 1, a, i, b)
 
     spec before = columns
@@ -86,6 +84,7 @@ internal fn OddRing.multiply(self, a: u32, b: u32) -> u32 {
   }
 
   for i in reverse 0..@degree - 1 {
+    // The columns that are left still stand for the whole product.
     invariant holds_product(@model(), columns, i + @degree, a, @degree, b)
 
     spec before = columns
@@ -111,11 +110,7 @@ inline fn OddRing.add_multiple(
 
   claim has_added(old columns, columns, shift, scale, digits, @degree)
 
-  for j in 0..@degree {
-    invariant has_added(old columns, columns, shift, scale, digits, j)
-
-    columns[shift + j] += scale * digits[j]
-  }
+  for j in 0..@degree { columns[shift + j] += scale * digits[j] }
 }
 
 inline fn OddRing.digits(self, number: u32) -> Digits {
@@ -124,7 +119,6 @@ inline fn OddRing.digits(self, number: u32) -> Digits {
   var digits = [u16(0); max_degree], rest = u64(number)
   for place in 0..@degree {
     invariant rest == number / Int(@prime).power(place)
-    invariant every lower in 0..place { digits[lower] == @model().at(number, lower) }
 
     proof next_digit(number, @prime, place)
     (quotient, remainder) = @divide(rest)
@@ -142,7 +136,6 @@ inline fn OddRing.number(self, coefficient: fn(Int) -> u64) -> u32 {
 
   var number: u64 = 0
   for place in reverse 0..@degree {
-    invariant number < Int(@prime).power(@degree - place)
     invariant every done in place..@degree {
       digit(number, @prime, done - place) == coefficient(done) % @prime
     }

@@ -5,10 +5,8 @@
 
 import ./binary_ring { BinaryRing }
 import ./integers { Modulus, inverse_mod, multiply_mod }
-import ./laws {
-  constant_at, constant_times_at, exponents_add, next_power, times_minus_one, times_one,
-}
-import ./model { Model, agree_by_multiple, agree_through, same_polynomial, sum_at }
+import ./laws { constant_times_at, exponents_add, times_minus_one, times_one }
+import ./model { Model }
 import ./odd_ring { OddRing }
 
 part proofs/ring
@@ -48,7 +46,6 @@ internal fn Ring.new(prime: Modulus, degree: Int, tail: u32) -> Ring {
 internal fn Ring.add(self, a: u32, b: u32) -> u32 {
   claim if a < @size and b < @size { result == @model().sum(a, b) }
 
-  proof integer_sum(@model(), a, b)
   match @method {
     :integers => {
       sum = Int(a) + b

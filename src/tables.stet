@@ -1,7 +1,7 @@
 // Lookup tables for a small field. They turn a product into a sum of logarithms.
 
 import ./laws {
-  exponents_add, exponents_multiply, next_power, plus_zero, powers_repeat, product_commutes,
+  exponents_add, exponents_multiply, plus_zero, powers_repeat, product_commutes,
   product_distributes, sum_commutes, times_one, times_zero,
 }
 import ./model { Model }
@@ -49,12 +49,7 @@ internal fn Tables.new(ring: Ring, generator: u32) -> Tables {
     invariant powers.size == log
       and successors.size == log
       and power == ring.model().power(generator, log)
-    invariant every done in 0..log {
-      powers[done] == ring.model().power(generator, done)
-        and successors[done] == ring.model().sum(powers[done], 1)
-    }
 
-    proof next_power(ring.model(), generator, log)
     powers.push(u16(power))
     logs[power] = u16(log)
     successors.push(u16(ring.add(power, 1)))

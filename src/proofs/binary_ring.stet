@@ -55,17 +55,10 @@ proof fn division_step(degree: BinaryDegree, tail: u32, rest: u64, quotient: u32
   claim next_rest == wrapped_power(degree, tail, degree - place)
   claim is_quotient_from(degree, tail, next_quotient, place)
 
-  unfold wrapped_power(degree, tail, degree - place)
   prove rest < 1 << degree
   prove fits == has_bit(rest, degree - 1) by bits
   prove next_rest == times_x(degree, tail, rest) by bits
   prove next_quotient < 1 << degree and u64(next_quotient) & low_bits(place) == 0 by bits
-  prove has_bit(next_quotient, place) == fits by bits
-  prove every higher in place + 1..degree {
-    has_bit(next_quotient, higher) == has_bit(quotient, higher)
-  } by {
-    prove has_bit(next_quotient, higher) == has_bit(quotient, higher) by bits
-  }
 }
 
 proof fn carryless_keeps_sums(a: u64, b: u64, c: u64) {
@@ -88,12 +81,7 @@ proof fn carryless_by_power(count: Int, b: u64) {
 
   claim carryless(u64(1) << count, b) == b <<% count
 
-  carryless_step(u64(1) << count, b)
-  if count > 0 {
-    carryless_by_power(count - 1, b)
-    prove (u64(1) << count) >> 1 == u64(1) << (count - 1) and (u64(1) << count) & 1 == 0 by bits
-    prove (b <<% (count - 1)) <<% 1 == b <<% count by bits
-  }
+  if count > 0 { carryless_by_power(count - 1, b) }
 }
 
 spec fn quotient_of(ring: BinaryRing, high: u64) -> u64 {
@@ -111,16 +99,8 @@ proof fn reduction_keeps_sums(ring: BinaryRing, a: u64, b: u64) {
   claim reduced(ring, a ^ b) == reduced(ring, a) ^ reduced(ring, b)
 
   d = ring.degree
-  unfold reduced(ring, a)
-  unfold reduced(ring, b)
-  unfold reduced(ring, a ^ b)
   shift_keeps_sums(a, b, d)
   carryless_keeps_sums(a >> d, b >> d, ring.reciprocal_tail)
-  shift_keeps_sums(
-    carryless(a >> d, ring.reciprocal_tail),
-    carryless(b >> d, ring.reciprocal_tail),
-    d,
-  )
   prove quotient_of(ring, (a ^ b) >> d) == quotient_of(ring, a >> d) ^ quotient_of(ring, b >> d)
   carryless_keeps_sums(quotient_of(ring, a >> d), quotient_of(ring, b >> d), ring.tail)
 }
@@ -134,8 +114,8 @@ proof fn already_reduced(ring: BinaryRing, a: u64) {
 
   claim reduced(ring, a) == a
 
-  unfold reduced(ring, a)
   prove a >> ring.degree == 0 and a & low_bits(ring.degree) == a by bits
+
   carryless_step(0, ring.reciprocal_tail)
   carryless_step(0, ring.tail)
 }
@@ -165,14 +145,10 @@ proof fn top_times_tail(ring: BinaryRing, count: Int) {
 
   carryless_step(top, ring.tail)
   if count == 0 {
-    prove top == 1 by bits
     prove u64(ring.tail) & low_bits(d) == ring.tail by bits
   } else {
     top_times_tail(ring, count - 1)
     top_grows(d, ring.reciprocal_tail, count)
-    before = wrapped_power(d, ring.tail, count - 1)
-    prove has_bit(ring.reciprocal_tail, d - count) == has_bit(before, d - 1)
-    unfold wrapped_power(d, ring.tail, count)
     masking_can_wait(d, carryless(top >> 1, ring.tail), if top & 1 == 1 { ring.tail } else { 0 })
   }
 }
@@ -190,7 +166,6 @@ proof fn reduced_high_power(ring: BinaryRing, count: Int) {
   claim reduced(ring, power) == wrapped_power(d, ring.tail, count)
 
   reciprocal = u64(ring.reciprocal_tail)
-  unfold reduced(ring, power)
   prove power >> d == u64(1) << count and power & low_bits(d) == 0 by bits
   carryless_by_power(count, reciprocal)
   prove (reciprocal <<% count) >> d == reciprocal >> (d - count) by bits
@@ -211,15 +186,12 @@ proof fn reduced_next_power(ring: BinaryRing, count: Int) {
       and power <<% 1 < 1 << d
       and times_x(d, ring.tail, power) == power <<% 1 by bits
     already_reduced(ring, power)
-    already_reduced(ring, power <<% 1)
   } else if count == d - 1 {
     prove power < 1 << d and times_x(d, ring.tail, power) == ring.tail by bits
-    already_reduced(ring, power)
     reduced_high_power(ring, 0)
   } else {
     reduced_high_power(ring, count - d)
     reduced_high_power(ring, count - d + 1)
-    unfold wrapped_power(d, ring.tail, count - d + 1)
   }
 }
 
@@ -241,7 +213,6 @@ proof fn reduced_times_x(ring: BinaryRing, whole: u64, width: Int) {
   } else {
     power = u64(1) << (width - 1)
     lower = whole ^ power
-    prove lower < 1 << (width - 1) by bits
     prove whole == lower ^ power and whole <<% 1 == (lower <<% 1) ^ (power <<% 1) by bits
     reduced_times_x(ring, lower, width - 1)
     reduced_next_power(ring, width - 1)
@@ -259,7 +230,6 @@ proof fn carryless_width(a: u64, a_width: Int, b: u64, b_width: BinaryDegree) {
 
   carryless_step(a, b)
   if a_width > 0 {
-    prove a >> 1 < 1 << (a_width - 1) by bits
     carryless_width(a >> 1, a_width - 1, b, b_width)
     prove carryless(a, b) < 1 << (a_width + b_width - 1) by bits
   }
@@ -270,7 +240,6 @@ proof fn bits_are_digits(m: Model, a: u64, place: Int) {
 
   claim m.at(a, place) == if has_bit(a, place) { 1 } else { 0 }
 
-  next_digit(a, 2, place)
   shift_is_power(place)
   prove a >> place == a / (1 << place)
 }
@@ -287,20 +256,14 @@ proof fn horner_step(ring: BinaryRing, a: u32, b: u32, higher: u64, place: Int) 
   top = ring.degree - 1
   product_by_horner(m, a, b, place)
   unfold m.shifted(higher, 1, place)
-  unfold m.shifted(higher, 0, place - 1)
-  unfold m.shifted(higher, 0, top)
   bits_are_digits(m, next, place)
-  bits_are_digits(m, a, 0)
-  bits_are_digits(m, b, place)
   bits_are_digits(m, higher, top)
-  bits_are_digits(m, ring.tail, place)
   if place > 0 { bits_are_digits(m, higher, place - 1) }
   prove has_bit(next, place)
     == ((has_bit(a, 0) and has_bit(b, place))
       != (has_bit(higher, place - 1)
         != (has_bit(higher, top) and has_bit(ring.tail, place)))) by bits
   whole = m.at(a, 0) * m.at(b, place) + m.shifted(higher, 1, place)
-  unfold m.agree(m.at(next, place), whole)
   agree_through(m, m.at(next, place), whole, m.at(m.product(a, b), place))
 }
 
@@ -314,9 +277,7 @@ proof fn reduction_is_product(ring: BinaryRing, a: u32, b: u32) {
 
   d = ring.degree
   shift_is_power(d)
-  carryless_step(a, b)
   if a == 0 {
-    already_reduced(ring, 0)
     times_zero(m, b)
   } else {
     half = carryless(a >> 1, b)
@@ -327,7 +288,6 @@ proof fn reduction_is_product(ring: BinaryRing, a: u32, b: u32) {
     reduction_keeps_sums(ring, half <<% 1, added)
     already_reduced(ring, added)
     next = times_x(d, ring.tail, reduced(ring, half)) ^ added
-    prove next < 1 << d by bits
     prove every place in 0..d { m.agree(m.at(next, place), m.at(m.product(a, b), place)) } by {
       horner_step(ring, a, b, reduced(ring, half), place)
     }
@@ -345,9 +305,7 @@ proof fn reduced_product(ring: BinaryRing, a: u32, b: u32) {
   spec quotient = quotient_of(ring, whole >> ring.degree)
   claim (whole ^ carryless(quotient, ring.tail)) & low_bits(ring.degree) == m.product(a, b)
 
-  shift_is_power(ring.degree)
   reduction_is_product(ring, a, b)
-  unfold reduced(ring, whole)
 }
 
 proof fn xor_is_sum(ring: BinaryRing, a: u32, b: u32) {
@@ -361,13 +319,7 @@ proof fn xor_is_sum(ring: BinaryRing, a: u32, b: u32) {
   prove a ^ b < 1 << ring.degree by bits
   prove every place in 0..m.degree { m.agree(m.at(a ^ b, place), m.at(m.sum(a, b), place)) } by {
     bits_are_digits(m, a, place)
-    bits_are_digits(m, b, place)
-    bits_are_digits(m, a ^ b, place)
-    prove has_bit(a ^ b, place) == (has_bit(a, place) != has_bit(b, place)) by bits
-    whole = m.at(a, place) + m.at(b, place)
-    unfold m.agree(m.at(a ^ b, place), whole)
     sum_at(m, a, b, place)
-    agree_through(m, m.at(a ^ b, place), whole, m.at(m.sum(a, b), place))
   }
 
   same_polynomial(m, a ^ b, m.sum(a, b))

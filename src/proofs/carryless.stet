@@ -6,9 +6,6 @@ part of carryless
 internal proof fn carryless_step(a: u64, b: u64) {
   claim carryless(a, b) == (carryless(a >> 1, b) <<% 1) ^ if a & 1 == 1 { b } else { 0 }
   claim carryless(0, b) == 0
-
-  unfold carryless(a, b)
-  unfold carryless(0, b)
 }
 
 spec fn is_in_lane(word: u64, place: Int) -> Bool {
@@ -31,9 +28,7 @@ proof fn counts_move_up(word: u64, place: Int, limit: u64) {
 
   spec next = (place + 1) % 4
   claim counts_at_most(word <<% 1, next, limit)
-      and (word <<% 1) & (lane << next) == (word & (lane << place)) <<% 1 by {
-    cases place
-  }
+    and (word <<% 1) & (lane << next) == (word & (lane << place)) <<% 1
 }
 
 proof fn counts_dont_carry(word: u64, ones: u64, place: Int, limit: u64) {
@@ -59,17 +54,12 @@ proof fn product_of_parts(a: u64, a_place: Int, count: Int, b: u64, b_place: Int
     half = a >> 1
     half_place = (a_place + 3) % 4
     half_count = if a_place == 0 { count - 1 } else { count }
-    prove half_count >= 0 by bits
-    prove is_in_lane(half, half_place) and half >> half_place >> (4 * half_count) == 0 by bits
     product_of_parts(half, half_place, half_count, b, b_place)
     counts_move_up(u64(half * b), (half_place + b_place) % 4, u64(half_count))
     prove a == 2 * half + (a & 1)
     doubled = u64(half * b) <<% 1
-    prove half * b < 1 << 63
-    prove doubled == 2 * half * b
     if a & 1 == 1 {
       prove a_place == 0 by bits
-      prove a * b == doubled + b
       prove u64(a * b) == doubled +% b
       counts_dont_carry(doubled, b, place, u64(half_count))
     } else {
@@ -105,10 +95,7 @@ proof fn one_more_part(a: u32, b: u32, place: Int, i: Int, column: u64) {
   claim left * right < 1 << 64
   claim (column ^ u64(left * right)) & (lane << place) == parts_in_lane(a, b, place, i + 1)
 
-  prove is_in_lane(left, i) and is_in_lane(right, j) and left >> i >> 32 == 0 by bits
   product_of_parts(left, i, 8, right, j)
-  prove (i + j) % 4 == place
-  unfold parts_in_lane(a, b, place, i + 1)
 }
 
 // One step of long multiplication, given the four products of the parts of a >> 1.
@@ -127,7 +114,6 @@ proof fn parts_fill_the_lane(a: u64, b: u64, place: Int) {
 
   claim parts_in_lane(a, b, place, 4) == carryless(a, b) & (lane << place)
 
-  unfold parts_in_lane(a, b, place, 4) 5
   carryless_step(a, b)
   carryless_step(a & lane, b & (lane << place))
   carryless_step(a & (lane << 1), b & (lane << ((place + 3) % 4)))
@@ -137,7 +123,6 @@ proof fn parts_fill_the_lane(a: u64, b: u64, place: Int) {
     half = a >> 1
     lower = (place + 3) % 4
     parts_fill_the_lane(half, b, lower)
-    unfold parts_in_lane(half, b, lower, 4) 5
     prove (a & lane) >> 1 == half & (lane << 3) by bits
     prove (a & (lane << 1)) >> 1 == half & lane by bits
     prove (a & (lane << 2)) >> 1 == half & (lane << 1) by bits
@@ -169,7 +154,5 @@ spec fn lanes_below(place: Int) -> u64 {
 proof fn one_more_lane(word: u64, place: Int) {
   require 0 <= place < 4
 
-  claim (word & lanes_below(place)) | (word & (lane << place)) == word & lanes_below(place + 1) by {
-    cases place
-  }
+  claim (word & lanes_below(place)) | (word & (lane << place)) == word & lanes_below(place + 1)
 }

@@ -13,23 +13,17 @@ proof fn reduced_exponent(m: Model, g: Int, a: Int, exponent: Int) {
   }
 
   every_cycle_fits(m, g, a)
-  if exponent >= 0 {
-    powers_repeat(m, a, period(m), exponent)
-  } else {
+  if exponent < 0 {
     whole = exponent.floor_mod(period(m)) - exponent
     exponents_add(m, a, exponent.floor_mod(period(m)), -exponent)
     powers_repeat(m, a, period(m), whole)
-    division_is_unique(whole, period(m), -exponent.floor_div(period(m)), 0)
   }
 }
 
 proof fn powers_of_zero(m: Model, exponent: Int) {
   claim if exponent > 0 { m.power(0, exponent) == 0 }
 
-  if exponent > 0 {
-    next_power(m, 0, exponent - 1)
-    times_zero(m, m.power(0, exponent - 1))
-  }
+  if exponent > 0 { times_zero(m, m.power(0, exponent - 1)) }
 }
 
 proof fn inverse_cancels(m: Model, a: Int, b: Int, inverse: Int) {
@@ -49,12 +43,10 @@ proof fn both_roots_square(m: Model, root: Int) {
   claim m.product(root, root) == m.power(root, 2) and m.product(other, other) == m.power(root, 2)
 
   next_power(m, root, 0)
-  next_power(m, root, 1)
   times_one(m, root)
   product_commutes(m, 1, root)
 
   minus_one = m.prime - 1
-  times_minus_one(m, root)
   times_minus_one(m, other)
   negation_undoes_itself(m, root)
   product_commutes(m, root, minus_one)

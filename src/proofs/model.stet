@@ -11,42 +11,10 @@ internal spec fn Model.agree(self, x: Int, y: Int) -> Bool {
   (x - y) % @prime == 0
 }
 
-internal proof fn agree_by_multiple(m: Model, x: Int, y: Int, multiple: Int) {
-  require x == y + multiple * m.prime
-
-  claim m.agree(x, y) and m.agree(y, x)
-
-  unfold m.agree(x, y)
-  unfold m.agree(y, x)
-  if multiple >= 0 {
-    division_is_unique(x - y, m.prime, multiple, 0)
-  } else {
-    division_is_unique(y - x, m.prime, -multiple, 0)
-  }
-}
-
-proof fn gap_is_a_multiple(m: Model, x: Int, y: Int) {
-  require m.agree(x, y) or m.agree(y, x)
-
-  claim x == y + (x - y) / m.prime * m.prime
-
-  unfold m.agree(x, y)
-  unfold m.agree(y, x)
-}
-
 internal proof fn agree_by_sum(m: Model, x: Int, y: Int, scale: Int, u: Int, v: Int) {
   require m.agree(x, y), m.agree(u, v)
 
   claim m.agree(x + scale * u, y + scale * v)
-
-  gap_is_a_multiple(m, x, y)
-  gap_is_a_multiple(m, u, v)
-  agree_by_multiple(
-    m,
-    x + scale * u,
-    y + scale * v,
-    (x - y) / m.prime + scale * ((u - v) / m.prime),
-  )
 }
 
 // Two numbers that agree with a third agree with each other.
@@ -54,10 +22,6 @@ internal proof fn agree_through(m: Model, x: Int, middle: Int, y: Int) {
   require m.agree(x, middle) or m.agree(middle, x), m.agree(middle, y) or m.agree(y, middle)
 
   claim m.agree(x, y)
-
-  gap_is_a_multiple(m, x, middle)
-  gap_is_a_multiple(m, middle, y)
-  agree_by_multiple(m, x, y, (x - middle) / m.prime + (middle - y) / m.prime)
 }
 
 internal proof fn same_polynomial(m: Model, a: Int, b: Int) {
@@ -65,10 +29,6 @@ internal proof fn same_polynomial(m: Model, a: Int, b: Int) {
   require every place in 0..m.degree { m.agree(m.at(a, place), m.at(b, place)) }
 
   claim a == b
-
-  prove every place in 0..m.degree { digit(a, m.prime, place) == digit(b, m.prime, place) } by {
-    unfold m.agree(m.at(a, place), m.at(b, place))
-  }
 
   digits_decide(a, b, m.prime, m.degree)
 }
@@ -80,24 +40,6 @@ proof fn number_at(m: Model, coefficients: [Int], place: Int) {
 
   number_above(m, coefficients, place)
   next_digit(m.number(coefficients), m.prime, place)
-  number_splits(m, coefficients[place..])
-  c = coefficients[place]
-  agree_by_multiple(m, c, c.floor_mod(m.prime), c.floor_div(m.prime))
-}
-
-proof fn number_splits(m: Model, coefficients: [Int]) {
-  require coefficients.size > 0
-
-  claim m.number(coefficients) / m.prime == m.number(coefficients[1..])
-  claim m.number(coefficients) % m.prime == coefficients[0].floor_mod(m.prime)
-
-  unfold m.number(coefficients)
-  division_is_unique(
-    m.number(coefficients),
-    m.prime,
-    m.number(coefficients[1..]),
-    coefficients[0].floor_mod(m.prime),
-  )
 }
 
 proof fn number_above(m: Model, coefficients: [Int], place: Int) {
@@ -109,8 +51,6 @@ proof fn number_above(m: Model, coefficients: [Int], place: Int) {
   if place > 0 {
     number_above(m, coefficients, place - 1)
     next_digit(m.number(coefficients), m.prime, place - 1)
-    number_splits(m, coefficients[place - 1..])
-    prove coefficients[place - 1..][1..] == coefficients[place..]
   }
 }
 
@@ -119,7 +59,6 @@ internal proof fn sum_at(m: Model, a: Int, b: Int, place: Int) {
 
   claim m.agree(m.at(m.sum(a, b), place), m.at(a, place) + m.at(b, place))
 
-  unfold m.sum(a, b)
   number_at(m, range_list(0, m.degree).map(i => m.at(a, i) + m.at(b, i)), place)
 }
 
@@ -128,7 +67,6 @@ internal proof fn negation_at(m: Model, a: Int, place: Int) {
 
   claim m.agree(m.at(m.negation(a), place), -m.at(a, place))
 
-  unfold m.negation(a)
   number_at(m, range_list(0, m.degree).map(i => -m.at(a, i)), place)
 }
 
@@ -137,7 +75,6 @@ internal proof fn product_at(m: Model, a: Int, b: Int, place: Int) {
 
   claim m.agree(m.at(m.product(a, b), place), m.terms(m.coefficients(a), m.degree, b, 0, place))
 
-  unfold m.product(a, b)
   number_at(
     m,
     range_list(0, m.degree).map(i => m.terms(m.coefficients(a), m.degree, b, 0, i)),

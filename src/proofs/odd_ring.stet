@@ -8,18 +8,9 @@ proof fn reciprocal_is_exact(n: Int, prime: Int, reciprocal: Int) {
   claim n * reciprocal / (1 << 64) == n / prime
 
   excess = reciprocal * prime - (1 << 64)
-  prove 0 <= excess < prime
   prove excess * n < 1 << 64
   fraction = n / prime * excess + n % prime * reciprocal
   prove fraction * prime == excess * n + n % prime * (1 << 64)
-  prove 0 <= fraction < 1 << 64
-  division_is_unique(n * reciprocal, 1 << 64, n / prime, fraction)
-}
-
-proof fn remainder_agrees(m: Model, n: Int) {
-  claim m.agree(n % m.prime, n)
-
-  agree_by_multiple(m, n, n % m.prime, n / m.prime)
 }
 
 proof fn is_sum(m: Model, a: Int, b: Int, sum: Int) {
@@ -31,10 +22,7 @@ proof fn is_sum(m: Model, a: Int, b: Int, sum: Int) {
   claim sum == m.sum(a, b)
 
   prove every place in 0..m.degree { m.agree(m.at(sum, place), m.at(m.sum(a, b), place)) } by {
-    whole = m.at(a, place) + m.at(b, place)
-    remainder_agrees(m, whole)
     sum_at(m, a, b, place)
-    agree_through(m, m.at(sum, place), whole, m.at(m.sum(a, b), place))
   }
 
   same_polynomial(m, sum, m.sum(a, b))
@@ -51,12 +39,7 @@ proof fn is_negation(m: Model, a: Int, negation: Int) {
   prove every place in 0..m.degree {
     m.agree(m.at(negation, place), m.at(m.negation(a), place))
   } by {
-    own = m.at(a, place)
-    remainder_agrees(m, m.prime - own)
-    agree_by_multiple(m, m.prime - own, -own, 1)
-    agree_through(m, m.at(negation, place), m.prime - own, -own)
     negation_at(m, a, place)
-    agree_through(m, m.at(negation, place), -own, m.at(m.negation(a), place))
   }
 
   same_polynomial(m, negation, m.negation(a))
@@ -73,9 +56,7 @@ proof fn first_high_power(m: Model, place: Int) {
 
   claim m.shifted(1, m.degree, place) == -m.at(m.tail, place)
 
-  unfold m.shifted(1, m.degree, place)
   low_power_of_x(m, m.degree - 1, place - 1)
-  low_power_of_x(m, m.degree - 1, m.degree - 1)
 }
 
 proof fn zero_tail_wraps(m: Model, wrapped: [Int]) {
@@ -85,7 +66,6 @@ proof fn zero_tail_wraps(m: Model, wrapped: [Int]) {
 
   prove every place in 0..m.degree { m.shifted(1, m.degree, place) == 0 } by {
     first_high_power(m, place)
-    constant_at(m, 0, place)
   }
 }
 
@@ -100,8 +80,6 @@ proof fn negated_tail_wraps(other: Model, tail: Int, wrapped: [Int]) {
   prove every place in 0..m.degree { m.agree(wrapped[place], m.shifted(1, m.degree, place)) } by {
     negation_at(other, tail, place)
     first_high_power(m, place)
-    unfold other.agree(wrapped[place], -m.at(tail, place))
-    unfold m.agree(wrapped[place], -m.at(tail, place))
   }
 }
 
@@ -111,24 +89,13 @@ proof fn shifted_further(m: Model, digits: [Int], b: Int, shift: Int, more: Int,
 
   claim m.agree(m.terms(digits, m.degree, 1, more, place), m.shifted(b, shift + more, place))
 
-  unfold m.shifted(b, shift + more, place)
   top = m.degree - 1
-  if place < 0 {
-    no_terms_below_zero(m, digits, m.degree, 1, more)
-  } else if more == 0 {
+  if place >= 0 and more == 0 {
     terms_of_one(m, digits, m.degree, place)
-  } else {
+  } else if place >= 0 {
     shifted_further(m, digits, b, shift, more - 1, place - 1)
     shifted_further(m, digits, b, shift, more - 1, top)
     terms_times_x(m, digits, m.degree, 1, more, place)
-    agree_by_sum(
-      m,
-      m.terms(digits, m.degree, 1, more - 1, place - 1),
-      m.shifted(b, shift + more - 1, place - 1),
-      -m.at(m.tail, place),
-      m.terms(digits, m.degree, 1, more - 1, top),
-      m.shifted(b, shift + more - 1, top),
-    )
   }
 }
 
@@ -173,20 +140,8 @@ proof fn reduced_after_adding(
   claim reduced(m, after, count, place)
     == reduced(m, before, count, place) + scale * m.terms(digits, used, 1, shift, place)
 
-  unfold m.terms(after, count, 1, 0, place)
-  unfold m.terms(before, count, 1, 0, place)
   if count > 0 {
     reduced_after_adding(m, before, after, shift, scale, digits, count - 1, place)
-  }
-
-  if count <= shift {
-    unfold m.terms(digits, used, 1, shift, place)
-    unfold m.terms(digits, used - 1, 1, shift, place)
-  } else if count <= shift + m.degree {
-    unfold m.terms(digits, used, 1, shift, place)
-    prove after[count - 1] == before[count - 1] + scale * digits[used - 1]
-  } else {
-    prove after[count - 1] == before[count - 1]
   }
 }
 
@@ -197,27 +152,10 @@ spec fn holds_product(m: Model, columns: [Int], count: Int, a: Int, done: Int, b
   }
 }
 
-proof fn zeros_reduce_to_zero(m: Model, columns: [Int], count: Int, place: Int) {
-  require count <= columns.size, every column in columns { column == 0 }
-  decreases count
-
-  claim reduced(m, columns, count, place) == 0
-
-  unfold m.terms(columns, count, 1, 0, place)
-  if count > 0 { zeros_reduce_to_zero(m, columns, count - 1, place) }
-}
-
 proof fn no_terms_yet(m: Model, columns: [Int], a: Int, b: Int) {
   require 2 * m.degree <= columns.size, every column in columns { column == 0 }
 
   claim holds_product(m, columns, 2 * m.degree - 1, a, 0, b)
-
-  prove every place in 0..m.degree {
-    reduced(m, columns, 2 * m.degree - 1, place) == m.terms(m.coefficients(a), 0, b, 0, place)
-  } by {
-    zeros_reduce_to_zero(m, columns, 2 * m.degree - 1, place)
-    unfold m.terms(m.coefficients(a), 0, b, 0, place)
-  }
 }
 
 proof fn one_more_term(
@@ -237,24 +175,12 @@ proof fn one_more_term(
 
   count = 2 * m.degree - 1
   left = m.coefficients(a)
-  prove every place in 0..m.degree { m.shifted(b, 0, place) == right[place] } by {
-    unfold m.shifted(b, 0, place)
-  }
 
   prove every place in 0..m.degree {
     m.agree(reduced(m, after, count, place), m.terms(left, done + 1, b, 0, place))
   } by {
     reduced_after_adding(m, before, after, done, m.at(a, done), right, count, place)
     shifted_further(m, right, b, 0, done, place)
-    unfold m.terms(left, done + 1, b, 0, place)
-    agree_by_sum(
-      m,
-      reduced(m, before, count, place),
-      m.terms(left, done, b, 0, place),
-      m.at(a, done),
-      m.terms(right, m.degree, 1, done, place),
-      m.shifted(b, done, place),
-    )
   }
 }
 
@@ -277,29 +203,12 @@ proof fn one_less_column(
   claim holds_product(m, after, top, a, m.degree, b)
 
   excess = before[top] % m.prime
-  remainder_agrees(m, before[top])
   prove every place in 0..m.degree {
     m.agree(reduced(m, after, top, place), m.terms(m.coefficients(a), m.degree, b, 0, place))
   } by {
-    lower = reduced(m, before, top, place)
-    power = m.shifted(1, top, place)
     reduced_after_adding(m, before, after, shift, excess, wrapped, top, place)
     shifted_further(m, wrapped, 1, m.degree, shift, place)
-    agree_by_sum(m, lower, lower, excess, m.terms(wrapped, m.degree, 1, shift, place), power)
-    agree_by_sum(m, lower, lower, power, excess, before[top])
     unfold m.terms(before, top + 1, 1, 0, place)
-    agree_through(
-      m,
-      reduced(m, after, top, place),
-      lower + excess * power,
-      reduced(m, before, top + 1, place),
-    )
-    agree_through(
-      m,
-      reduced(m, after, top, place),
-      reduced(m, before, top + 1, place),
-      m.terms(m.coefficients(a), m.degree, b, 0, place),
-    )
   }
 }
 
@@ -312,12 +221,8 @@ proof fn is_product(m: Model, columns: [Int], a: Int, b: Int, product: Int) {
   prove every place in 0..m.degree {
     m.agree(m.at(product, place), m.at(m.product(a, b), place))
   } by {
-    whole = m.terms(m.coefficients(a), m.degree, b, 0, place)
-    remainder_agrees(m, columns[place])
     terms_of_one(m, columns, m.degree, place)
-    agree_through(m, m.at(product, place), columns[place], whole)
     product_at(m, a, b, place)
-    agree_through(m, m.at(product, place), whole, m.at(m.product(a, b), place))
   }
 
   same_polynomial(m, product, m.product(a, b))

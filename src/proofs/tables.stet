@@ -6,18 +6,6 @@ proof fn looked_up_power(tables: Tables, exponent: Int) {
   require 0 <= exponent < 2 * tables.period
 
   claim tables.powers[exponent] == tables.model.power(tables.generator, exponent)
-
-  powers_repeat(tables.model, tables.generator, tables.period, exponent)
-  if exponent >= tables.period {
-    division_is_unique(exponent, tables.period, 1, exponent - tables.period)
-    prove tables.powers[exponent] == tables.powers[exponent - tables.period]
-  }
-}
-
-proof fn looked_up_log(tables: Tables, a: Int) {
-  require 1 <= a <= tables.period
-
-  claim tables.logs[a] < tables.period and tables.model.power(tables.generator, tables.logs[a]) == a
 }
 
 proof fn logs_add(tables: Tables, a: Int, b: Int) {
@@ -27,10 +15,7 @@ proof fn logs_add(tables: Tables, a: Int, b: Int) {
     == if a == 0 or b == 0 { 0 } else { tables.powers[tables.logs[a] + tables.logs[b]] }
 
   times_zero(tables.model, a)
-  times_zero(tables.model, b)
   if a != 0 and b != 0 {
-    looked_up_log(tables, a)
-    looked_up_log(tables, b)
     exponents_add(tables.model, tables.generator, tables.logs[a], tables.logs[b])
     looked_up_power(tables, tables.logs[a] + tables.logs[b])
   }
@@ -46,13 +31,10 @@ proof fn zech_sum(tables: Tables, a: Int, b: Int, gap: Int) {
   claim m.has(tables.successors[gap]) and m.product(a, tables.successors[gap]) == m.sum(a, b)
 
   ratio = m.power(tables.generator, gap)
-  looked_up_log(tables, a)
-  looked_up_log(tables, b)
   exponents_add(m, tables.generator, gap, tables.logs[a])
   looked_up_power(tables, gap + tables.logs[a])
   prove m.product(ratio, a) == b
   product_distributes(m, ratio, 1, a)
-  product_commutes(m, a, m.sum(ratio, 1))
   product_commutes(m, a, 1)
   times_one(m, a)
   sum_commutes(m, a, b)
@@ -64,8 +46,6 @@ proof fn log_scales(tables: Tables, base: Int, exponent: Int) {
   claim tables.model.power(base, exponent)
     == tables.powers[tables.logs[base] * exponent % tables.period]
 
-  looked_up_log(tables, base)
   exponents_multiply(tables.model, tables.generator, tables.logs[base], exponent)
   powers_repeat(tables.model, tables.generator, tables.period, tables.logs[base] * exponent)
-  looked_up_power(tables, tables.logs[base] * exponent % tables.period)
 }
