@@ -76,14 +76,27 @@ These are rough times from bench/main.stet. They depend on the operands, so don'
 | GF(3^20) | 7 ms | 700 ns | 32 µs | 300 µs | 1 ms |
 
 ## What's proved, checked and tested
-**Proved,** for every call that returns:
-- A call that combines two elements fails if their fields aren't equal, and so does a map that's given an element of the wrong field. That `==` on fields tells the right ones apart is only tested.
-- `inverse` fails just for zero, and otherwise its result `times` the element is one. With tables, that follows from a check of the tables when they're built. In a larger prime field, Euclid's algorithm is proved. In other large fields, the product is checked on every call. That `times` is the field's true product is only tested.
-- A field has the prime and degree that were asked for, and that prime really is one.
+**Proved,** for every call that returns. That a call doesn't panic, and that it ends, is only tested.
+- Two fields are equal exactly if their primes and moduli are. A call that combines two elements fails if their fields aren't equal, and so does a map that's given an element of the wrong field.
+- `plus`, `minus`, `negated`, `times` and `power` give the answers of polynomial arithmetic modulo the field's prime and `modulus()`, with tables or without. src/model.stet defines that arithmetic. Products are also commutative and associative, and distribute over sums.
+- `inverse` fails just for zero, and otherwise its product with the element is one. A quotient times its divisor is the dividend. In a large extension field these rest on a check, as listed below.
+- A field has the prime, degree and size that were asked for, and that prime really is one.
+- The generator's powers reach every nonzero element, and no two nonzero elements have the product zero. So no field has a modulus that can be factored. That the search finds a generator, and finds the first, is only tested.
+- Every nonzero element has a `log`, which is the least exponent that takes the generator to it. Without tables this rests on a check.
 
 **Checked at run time,** with a panic if the package were wrong:
+- When tables are built, each nonzero element appears once among the powers, and has the matching log.
+- In an extension field without tables, each inverse is multiplied back. In any field without tables, the generator is raised to each `log`.
+- What `root` finds, raised to the index, is the element. `square_root` rests on the same check.
 - A refused polynomial's two factors multiply back to it, and neither is a constant.
-- A field's generator has as many powers as the field has nonzero elements, which is impossible if its polynomial has a factor.
-- What `root` returns, raised to the index, is the element.
 
-**Only tested:** everything else. Sums and products are compared with a plain model, tables with direct arithmetic, and refusals with trial division. Logs, roots, minimal polynomials and maps are tried on every element of some small fields, and on samples from the largest. A script builds all 6,948 sizes of field that have degree 2 or more, and tries an element of each.
+The proved arithmetic makes the checks on inverses, logs and roots.
+
+**Only tested:** everything else, and in particular:
+- A polynomial that can't be factored is accepted and becomes the field's modulus. One that can gets a refusal with a smallest factor. Both are compared with trial division on small polynomials, and tried on large ones whose factors are known.
+- The modulus that the package finds is the first primitive one.
+- A root is found if there is one, `square_root` picks the smaller, and `roots` lists them all.
+- `log_base`, `order` and minimal polynomials are right.
+- A map keeps sums and products, sends no two elements to one, and sends x to the smallest root. `preimage` undoes it, and `then` does what its two parts do.
+
+Roots, logs, orders, minimal polynomials and maps are tried on every element of some small fields, and on samples from the largest, under moduli that are primitive and ones that aren't. A script builds all 6,948 sizes of field that have degree 2 or more, and tries an element of each.
