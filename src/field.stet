@@ -43,6 +43,13 @@ pub fn Field.new(prime: Int, degree: Int = 1, modulus: Polynomial? = none) -> Fi
     is_prime(prime) and result.prime() == prime and result.degree() == degree
   }
 
+  // Each refusal gives a true reason, and only a supplied modulus can spoil a good size.
+  spec fits = prime.power(degree) <= 4_294_967_296
+  claim if fails :not_prime(n) { n == prime and not is_prime(prime) }
+  claim if fails :degree_below_one(n) { n == degree and degree < 1 }
+  claim if fails :too_large { not fits }
+  claim if modulus is none { succeeds == (is_prime(prime) and degree >= 1 and fits) }
+
   check_size(prime, degree)
   ring = match modulus {
     some(given) => checked_ring(prime, degree, given)
