@@ -32,8 +32,19 @@ internal fn to_digits(n: u32, base: Modulus, count: Int) -> List<Int> {
 
 // Returns the number that has these digits, starting with the lowest.
 internal fn from_digits(digits: [u32], base: Modulus) -> u32 {
+  require digits.all(each_digit => each_digit < base)
+
+  claim every place in 0..digits.size { digit(result, base, place) == digits[place] }
+
   var n = 0
-  for digit in reverse digits { n = n * base + digit }
+  for place in reverse 0..digits.size {
+    invariant 0 <= n < base.power(digits.size - place)
+    invariant every done in place..digits.size { digit(n, base, done - place) == digits[done] }
+
+    proof pushed_digit(n, base, digits[place], digits.size - place - 1)
+    n = n * base + digits[place]
+  }
+
   u32(n)
 }
 

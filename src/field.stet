@@ -6,7 +6,7 @@ import ./element { Element }
 import ./generators { powers_reach }
 import ./integers { is_prime, max_size }
 import ./model { Model }
-import ./modulus { Factorization, checked_ring }
+import ./modulus { Factorization, checked_ring, has_degree, is_multiple }
 import ./polynomial { Polynomial }
 import ./primitive { primitive_ring }
 
@@ -49,6 +49,14 @@ pub fn Field.new(prime: Int, degree: Int = 1, modulus: Polynomial? = none) -> Fi
   claim if fails :degree_below_one(n) { n == degree and degree < 1 }
   claim if fails :too_large { not fits }
   claim if modulus is none { succeeds == (is_prime(prime) and degree >= 1 and fits) }
+
+  // A supplied modulus is never swapped for another, in the field or in a refusal's evidence.
+  claim if modulus is some(given) and is_prime(prime) and degree >= 1 and fits {
+    (fails :wrong_degree(_, _)) == not has_degree(given, prime, degree)
+  }
+
+  claim if succeeds and modulus is some(given) { is_multiple(given, result.model()) }
+  claim if fails :reducible(evidence) { modulus is some(given) and evidence.is_about(given, prime) }
 
   check_size(prime, degree)
   ring = match modulus {

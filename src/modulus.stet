@@ -4,6 +4,7 @@ import ./digits { from_digits }
 import ./factoring { smallest_factor }
 import ./field { FieldError }
 import ./integers { Modulus }
+import ./model { Model }
 import ./polynomial { Polynomial }
 import ./polynomial_ring { PolynomialRing, without_leading_zeros }
 import ./ring { Ring }
@@ -41,9 +42,46 @@ fn is_product(whole: Polynomial, a: Polynomial, b: Polynomial, prime: Int) -> Bo
   Polynomial.new(product) == whole
 }
 
+// Whether the polynomial that was factored is the given one, modulo this prime.
+internal spec fn Factorization.is_about(self, given: Polynomial, prime: Int) -> Bool {
+  @prime == prime
+    and has_degree(given, prime, @polynomial.degree())
+    and every place, coefficient in @polynomial.coefficients {
+      coefficient == given.coefficients[place].floor_mod(prime)
+    }
+}
+
+// Whether this is the polynomial's degree, once its coefficients are reduced by the prime.
+internal spec fn has_degree(given: Polynomial, prime: Int, degree: Int) -> Bool {
+  require prime >= 2
+
+  0 <= degree < given.coefficients.size
+    and given.coefficients[degree].floor_mod(prime) != 0
+    and every place in degree + 1..given.coefficients.size {
+      given.coefficients[place].floor_mod(prime) == 0
+    }
+}
+
+// Whether the polynomial is its leading coefficient times the model's modulus, modulo the prime.
+internal spec fn is_multiple(given: Polynomial, m: Model) -> Bool {
+  has_degree(given, m.prime, m.degree) and every place in 0..m.degree {
+    given.coefficients[place].floor_mod(m.prime)
+      == m.at(m.tail, place) * given.coefficients[m.degree].floor_mod(m.prime) % m.prime
+  }
+}
+
 // Returns the field that this polynomial defines.
 internal fn checked_ring(prime: Modulus, degree: Int, modulus: Polynomial) -> Ring
     fails FieldError {
+  require prime >= 2, degree >= 1
+
+  claim succeeds or fails :wrong_degree(_, _) or fails :reducible(_)
+  claim (fails :wrong_degree(_, _)) == not has_degree(modulus, prime, degree)
+  claim if fails :reducible(evidence) { evidence.is_about(modulus, prime) }
+  claim if succeeds {
+    result.prime == prime and result.degree == degree and is_multiple(modulus, result.model())
+  }
+
   given = without_leading_zeros(modulus.coefficients.map(n => u32(n.floor_mod(prime))))
   if given.size - 1 != degree { fail :wrong_degree(degree, Polynomial.from_residues(given)) }
 
@@ -59,5 +97,16 @@ internal fn checked_ring(prime: Modulus, degree: Int, modulus: Polynomial) -> Ri
     })
   }
 
-  Ring.new(prime, degree, from_digits(monic[..degree], prime))
+  tail = from_digits(monic[..degree], prime)
+  spec m = Model { prime, degree, tail }
+  prove polynomials.field.method is :integers and polynomials.field.size == prime
+  prove every place in 0..degree + 1 {
+    given[place] == modulus.coefficients[place].floor_mod(prime)
+  }
+
+  prove every place in 0..degree { m.at(tail, place) == monic[place] }
+  prove every place in 0..degree { Int(monic[place]) * given[degree] % prime == given[place] }
+  prove every place in 0..degree { m.at(tail, place) * given[degree] % prime == given[place] }
+  prove is_multiple(modulus, m)
+  Ring.new(prime, degree, tail)
 }

@@ -8,6 +8,9 @@ import ./ring { Ring }
 internal data PolynomialRing { field: Ring }
 
 internal fn without_leading_zeros(take polynomial: List<u32>) -> List<u32> {
+  claim result.size <= polynomial.size and result.last() != 0
+  claim every power, coefficient in polynomial { coefficient == (result.get(power) else 0) }
+
   while polynomial.last() == 0 { _ = polynomial.pop() }
   polynomial
 }
@@ -50,7 +53,17 @@ fn PolynomialRing.add_multiple(self, edit sum: [u32], polynomial: [u32], scale: 
 internal fn PolynomialRing.monic(self, polynomial: [u32]) -> List<u32> {
   require not polynomial.is_empty()
 
-  @multiply(polynomial, [@field.inverse(polynomial[polynomial.size - 1])])
+  claim result.size == polynomial.size
+  claim if @field.method is :integers {
+    every power, coefficient in polynomial {
+      result[power] < @field.size
+        and Int(result[power]) * polynomial[polynomial.size - 1] % @field.size
+          == coefficient % @field.size
+    }
+  }
+
+  scale = @field.inverse(polynomial[polynomial.size - 1])
+  polynomial.map(coefficient => @field.multiply(coefficient, scale))
 }
 
 // The greatest common divisor, which is monic.

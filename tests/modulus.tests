@@ -94,7 +94,7 @@ test "a field's own modulus builds it again" {
 }
 
 test "coefficients are read modulo the prime, and the leading one needn't be 1" {
-  modulus = Polynomial.new(each([-1, 1, 1], [5, 4, 7], [1, 2, 2]))
+  modulus = Polynomial.new(each([-1, 1, 1], [5, 4, 7], [1, 2, 2], [-7, 1 << 40, 1]))
   expect Field.new(3, 2, modulus) == Field.new(3, 2, Polynomial.new([2, 1, 1]))
   expect Field.new(3, 2, Polynomial.new([-2, 0, 2])) fails :reducible(evidence)
     and plain.product(evidence.factor.coefficients, evidence.cofactor.coefficients, 3) == [1, 0, 2]
@@ -106,6 +106,12 @@ test "a modulus of another degree is refused" {
   expect Field.new(3, 2, Polynomial.new([1, 1, 3])) fails :wrong_degree(2, found)
     and found.degree() == 1
   expect Field.new(3, 1, Polynomial.new([])) fails :wrong_degree(1, _)
+  expect Field.new(2, 4, Polynomial.from_bits(0x11d)) fails :wrong_degree(4, found)
+    and found.degree() == 8
+}
+
+test "leading terms that are multiples of the prime don't count" {
+  expect Field.new(3, 2, Polynomial.new([2, 1, 1, -3, 6])) == Field.new(3, 2)
 }
 
 test "any coefficients give a field or a reason" (coefficients: [Int; 4]) {
