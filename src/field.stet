@@ -146,7 +146,12 @@ pub fn Field.element(self, number: Int) -> Element fails OutOfRange {
 }
 
 // Returns the sum of n ones, which is n modulo the prime. It may be negative.
-pub fn Field.from_integer(self, n: Int) -> Element { Element.of(self, u32(n.floor_mod(@prime()))) }
+pub fn Field.from_integer(self, n: Int) -> Element {
+  claim result.field == self
+  claim result.number() < @prime() and (n - result.number()) % @prime() == 0
+
+  Element.of(self, u32(n.floor_mod(@prime())))
+}
 
 pub fn Field.zero(self) -> Element { Element.of(self, 0) }
 pub fn Field.one(self) -> Element { Element.of(self, 1) }
@@ -170,6 +175,14 @@ pub type Elements { field: Field, next_number: Int }
 
 pub Elements is Iterator {
   fn next(edit self) -> Element? {
+    claim @field == old @field
+    claim (result is none) == (old @next_number == @field.size())
+    claim if result is some(element) {
+      element.field == @field
+        and element.number() == old @next_number
+        and @next_number == element.number() + 1
+    }
+
     if @next_number == @field.size() { return none }
     element = Element.of(@field, u32(@next_number))
     @next_number += 1

@@ -91,3 +91,9 @@ internal spec fn Model.power(self, base: Int, exponent: Int) -> Int {
 
   if exponent <= 0 { 1 } else { @product(@power(base, exponent - 1), base) }
 }
+
+// The value at x of the polynomial that has these integer coefficients, constant term first.
+internal spec fn Model.value(self, coefficients: [Int], x: Int) -> Int {
+  if coefficients.is_empty() { return 0 }
+  @sum(@product(@value(coefficients[1..], x), x), coefficients[0].floor_mod(@prime))
+}

@@ -14,6 +14,10 @@ Polynomial is Equal
 // The constant term comes first, so [1, 0, 2] is 2x^2 + 1.
 pub fn Polynomial.new(coefficients: [Int]) -> Polynomial {
   claim if coefficients.last() != 0 { result.coefficients == coefficients }
+  claim result.coefficients.size <= coefficients.size
+  claim every power, coefficient in coefficients {
+    coefficient == (result.coefficients.get(power) else 0)
+  }
 
   last = coefficients.find_last_where(coefficient => coefficient != 0) else -1
   Polynomial { coefficients: copy coefficients[..last + 1] }
@@ -33,8 +37,14 @@ pub fn Polynomial.degree(self) -> Int { @coefficients.size - 1 }
 
 // The polynomial's value at x, with each coefficient read modulo the prime of x's field.
 pub fn Polynomial.at(self, x: Element) -> Element {
+  claim result.field == x.field
+  claim result.number() == x.field.model().value(@coefficients, x.number())
+
   var value = x.field.zero()
-  for coefficient in reverse @coefficients {
+  for power, coefficient in reverse @coefficients {
+    invariant value.field == x.field
+    invariant value.number() == x.field.model().value(@coefficients[power..], x.number())
+
     value = value.times(x).plus(x.field.from_integer(coefficient)) catch _ {
       panic("all of these are in x's field")
     }

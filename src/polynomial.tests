@@ -20,3 +20,10 @@ test "the lowest bit is the constant term" {
   expect Polynomial.from_bits(0).degree() == -1
   expect Polynomial.from_bits(u64.max_value()).degree() == 63
 }
+
+test "each bit is a coefficient" (bits: u64) {
+  coefficients = Polynomial.from_bits(bits).coefficients
+  for power in 0..64 {
+    expect (coefficients.get(power) else 0) == Int(bits & (u64(1) << power) != 0)
+  }
+}

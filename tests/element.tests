@@ -63,6 +63,7 @@ test "an integer is a sum of ones" {
   field = Field.new(3, 2)
   expect field.from_integer(7).is_one() and field.from_integer(-1) == field.one().negated()
   expect field.from_integer(Int.min_value()).is_one()
+  expect field.from_integer(Int.max_value()).is_one()
 }
 
 test "elements of different fields don't combine" {
