@@ -3,11 +3,11 @@
 import ./conjugates { minimal_polynomial }
 import ./digits { to_digits }
 import ./field { Field }
-import ./generators { every_cycle_fits, generates, period, powers_differ }
+import ./generators { every_cycle_fits, generates, period, powers_differ, product_is_nonzero }
 import ./integers { divide_mod }
 import ./laws {
-  exponents_add, negation_undoes_itself, next_power, powers_repeat, product_associates,
-  product_commutes, times_minus_one, times_one, times_zero,
+  exponents_add, exponents_multiply, negation_undoes_itself, next_power, powers_repeat,
+  product_associates, product_commutes, times_minus_one, times_one, times_zero,
 }
 import ./logarithms
 import ./model { Model }
@@ -173,11 +173,28 @@ pub fn Element.log(self) -> Int? {
 // The least exponent from 0 up that takes the base to this element, or none if no power does.
 pub fn Element.log_base(self, base: Element) -> Int? fails DifferentFields {
   claim fails == (@field != base.field)
+  claim if succeeds and result is some(log) {
+    log >= 0 and @field.model().power(base.number(), log) == @number()
+  }
+
+  claim every exponent: Int {
+    if succeeds and exponent >= 0 and @field.model().power(base.number(), exponent) == @number() {
+      result is some(log) and log <= exponent
+    }
+  }
 
   _ = base.value_in(@field)
+  spec m = @field.model()
+  spec g = @field.arithmetic.generator
+  proof simple_powers(m, g, base.value)
   if @is_one() { return 0 }
   if self == base { return 1 }
-  divide_mod(try @log(), try base.log(), @field.arithmetic.period())
+  if @is_zero() or base.is_zero() { return none }
+
+  own_log = logarithms.log(@field.arithmetic, @value)
+  base_log = logarithms.log(@field.arithmetic, base.value)
+  proof logs_decide(m, g, own_log, base_log)
+  divide_mod(own_log, base_log, @field.arithmetic.period())
 }
 
 // The least positive exponent that takes this element to one. Zero has none.

@@ -185,9 +185,60 @@ internal fn inverse_mod(n: u32, modulus: Modulus) -> u32? {
 internal fn divide_mod(target: Int, scale: Int, modulus: Modulus) -> Int? {
   require target >= 0, scale >= 0
 
+  claim if result is some(x) { x >= 0 and (scale * x - target) % modulus == 0 }
+  claim every other: Int {
+    if other >= 0 and (scale * other - target) % modulus == 0 { result is some(x) and x <= other }
+  }
+
   shared = scale.gcd(modulus)
+  prove every other: Int {
+    ((scale * other - target) % modulus == 0)
+      == (target % shared == 0
+        and (scale / shared * other - target / shared) % (modulus / shared) == 0)
+  } by {
+    factor_cancels(target, scale, modulus, shared, other)
+  }
+
   if target % shared != 0 { return none }
   cycle = modulus / shared
   inverse = inverse_mod(u32(scale / shared % cycle), cycle) else panic("the gcd was divided out")
-  Int(multiply_mod(u32(target / shared % cycle), inverse, cycle))
+  least = Int(multiply_mod(u32(target / shared % cycle), inverse, cycle))
+  prove every other: Int {
+    if other >= 0 {
+      ((scale / shared * other - target / shared) % cycle == 0) == (other % cycle == least)
+    }
+  } by {
+    inverse_solves(target / shared, scale / shared, cycle, inverse, other)
+  }
+
+  proof inverse_solves(target / shared, scale / shared, cycle, inverse, least)
+  proof factor_cancels(target, scale, modulus, shared, least)
+  least
+}
+
+// A factor of both the scale and the modulus can be divided out of a congruence.
+proof fn factor_cancels(target: Int, scale: Int, modulus: Int, shared: Int, x: Int) {
+  require target >= 0, scale >= 0, modulus >= 1, shared >= 1
+  require scale % shared == 0, modulus % shared == 0
+
+  spec cycle = modulus / shared
+  spec miss = scale / shared * x - target / shared
+  claim cycle >= 1
+  claim ((scale * x - target) % modulus == 0) == (target % shared == 0 and miss % cycle == 0)
+
+  if (scale * x - target) % modulus == 0 {
+    laps = (scale * x - target) / modulus
+    division_is_unique(target, shared, scale / shared * x - laps * cycle, 0)
+    prove miss == laps * cycle
+  } else if target % shared == 0 and miss % cycle == 0 {
+    prove scale * x - target == miss / cycle * modulus
+  }
+}
+
+// If the scale has an inverse, a congruence has just one solution in each cycle.
+proof fn inverse_solves(target: Int, scale: Int, cycle: Int, inverse: Int, x: Int) {
+  require target >= 0, scale >= 0, cycle >= 1, inverse >= 0, x >= 0
+  require scale % cycle * inverse % cycle == 1 % cycle
+
+  claim ((scale * x - target) % cycle == 0) == (x % cycle == target % cycle * inverse % cycle)
 }

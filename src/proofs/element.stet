@@ -52,3 +52,57 @@ proof fn both_roots_square(m: Model, root: Int) {
   product_commutes(m, root, minus_one)
   product_associates(m, other, minus_one, root)
 }
+
+// What `log_base` needs for the cases that take no logs.
+proof fn simple_powers(m: Model, g: Int, base: Int) {
+  require generates(m, g), m.has(base)
+
+  claim m.power(base, 1) == base
+  claim every exponent: Int {
+    if exponent >= 1 { (m.power(base, exponent) == 0) == (base == 0) }
+  } by {
+    only_zero_reaches_zero(m, g, base, exponent)
+  }
+
+  next_power(m, base, 0)
+  times_one(m, base)
+  product_commutes(m, 1, base)
+}
+
+proof fn only_zero_reaches_zero(m: Model, g: Int, base: Int, exponent: Int) {
+  require generates(m, g), m.has(base), exponent >= 0
+  decreases exponent
+
+  claim (m.power(base, exponent) == 0) == (base == 0 and exponent > 0)
+
+  powers_of_zero(m, exponent)
+  if base != 0 and exponent > 0 {
+    only_zero_reaches_zero(m, g, base, exponent - 1)
+    product_is_nonzero(m, g, m.power(base, exponent - 1), base)
+  }
+}
+
+// Taking logs turns an equation between powers into a congruence.
+proof fn logs_decide(m: Model, g: Int, target_log: Int, base_log: Int) {
+  require generates(m, g), 0 <= target_log < period(m), base_log >= 0
+
+  claim every exponent: Int {
+    if exponent >= 0 {
+      (m.power(m.power(g, base_log), exponent) == m.power(g, target_log))
+        == ((base_log * exponent - target_log) % period(m) == 0)
+    }
+  } by {
+    exponents_multiply(m, g, base_log, exponent)
+    equal_powers(m, g, base_log * exponent, target_log)
+  }
+}
+
+proof fn equal_powers(m: Model, g: Int, exponent: Int, log: Int) {
+  require generates(m, g), exponent >= 0, 0 <= log < period(m)
+
+  claim (m.power(g, exponent) == m.power(g, log)) == ((exponent - log) % period(m) == 0)
+
+  reduced = exponent % period(m)
+  powers_repeat(m, g, period(m), exponent)
+  if reduced != log { powers_differ(m, g, min(reduced, log), max(reduced, log)) }
+}
