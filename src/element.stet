@@ -209,6 +209,12 @@ pub fn Element.square_root(self) -> Element? {
     root.field == @field and @field.model().product(root.number(), root.number()) == @number()
   }
 
+  claim every other in 0..@field.size() {
+    if result is none { @field.model().product(other, other) != @number() }
+  } by {
+    both_roots_square(@field.model(), other)
+  }
+
   root = try @root(2)
   proof both_roots_square(@field.model(), root.value)
   Element.of(@field, min(root.value, root.negated().value))
@@ -224,6 +230,11 @@ pub fn Element.root(self, index: Int) -> Element? {
     root.field == @field and @field.model().power(root.number(), index) == @number()
   }
 
+  claim if result is none {
+    every other in 0..@field.size() { @field.model().power(other, index) != @number() }
+  }
+
+  proof powers_of_zero(@field.model(), index)
   if @is_zero() { return self }
   root = Element.of(@field, try one_root(@field.arithmetic, @value, index))
   proof reduced_exponent(@field.model(), @field.arithmetic.generator, root.value, index)
