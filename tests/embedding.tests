@@ -1,5 +1,9 @@
 import finitefield { DifferentFields, Element, Embedding, Field, NotASubfield, Polynomial }
-import ./samples { every_field, field_modulo, field_of_any_size, nonzero_elements, small_field }
+import random
+import ./samples {
+  drawn_element, drawn_field, every_field, field_modulo, field_of_any_size,
+  field_with_drawn_modulus, nonzero_elements, small_field,
+}
 
 fn small_embedding() -> Embedding {
   (prime, degree, multiple) =
@@ -43,6 +47,25 @@ test "a map between large fields keeps sums and products" {
   for a in elements {
     for b in elements { expect_arithmetic_kept(map, a, b) }
   }
+}
+
+test "a map keeps sums and products, and can be undone and joined, under any moduli" (seed: Int) {
+  var rng = random.new(seed)
+  top = drawn_field(edit rng)
+  middle = drawn_subfield(top, edit rng)
+  map = Embedding.new(middle, top)
+  a = drawn_element(middle, edit rng)
+  expect_arithmetic_kept(map, a, drawn_element(middle, edit rng))
+  expect map.preimage(map.apply(a)) == a
+
+  b = drawn_element(top, edit rng)
+  expect (map.preimage(b) is not none) == (b.power(middle.size()) == b)
+  _ = expect_joined(drawn_subfield(middle, edit rng), middle, top)
+}
+
+fn drawn_subfield(field: Field, edit rng: random.Rng) -> Field {
+  degrees = List.filled_by(field.degree(), n => n + 1).filter(n => field.degree() % n == 0)
+  field_with_drawn_modulus(field.prime(), degrees[rng.below(degrees.size)], edit rng)
 }
 
 test "x goes to the smallest root of the modulus" {
@@ -106,6 +129,14 @@ test "a map refuses an element from the wrong end" {
   expect map.preimage(map.source.one()) fails DifferentFields { .. }
   expect map.minimal_polynomial(map.source.one()) fails DifferentFields { .. }
   expect map.then(map) fails DifferentFields { .. }
+}
+
+test "maps that don't meet are refused, with the two ends that should have" {
+  first = Embedding.new(Field.new(2), Field.new(2, 2))
+  next = Embedding.new(Field.new(2, 3), Field.new(2, 6))
+  expect first.then(next) fails DifferentFields { expected, found }
+    and expected == next.source
+    and found == first.target
 }
 
 // Returns whether the joined map differs from the one that's found directly.

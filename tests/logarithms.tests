@@ -1,6 +1,8 @@
 import finitefield { DifferentFields, Element, Field }
 import random
-import ./samples { field_of_any_size, model_of, nonzero_elements, small_field }
+import ./samples {
+  drawn_element, drawn_field, field_of_any_size, model_of, nonzero_elements, small_field,
+}
 
 // Multiplies by the base until it reaches the target.
 fn counted_log(target: Element, base: Element) -> Int? {
@@ -52,6 +54,12 @@ test "any element has a log, and the plain model's order, in a field of any size
       and model.power(field.generator().number(), log) == a.number()
     expect a.order() == model.order(a.number())
   }
+}
+
+test "an element has the plain model's order, in any field" (seed: Int, exponent: u8) {
+  var rng = random.new(seed)
+  a = drawn_element(drawn_field(edit rng), edit rng).power(exponent)
+  expect a.order() == model_of(a.field).order(a.number())
 }
 
 test "a log to another base is the least one, in a field of any size" {

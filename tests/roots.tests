@@ -1,5 +1,6 @@
 import finitefield { Element, Field }
-import ./samples { field_of_any_size, nonzero_elements, small_field }
+import random
+import ./samples { drawn_element, drawn_field, field_of_any_size, nonzero_elements, small_field }
 
 test "the roots in a small field are the ones that a search finds" {
   field = small_field()
@@ -74,4 +75,26 @@ test "one root is found at once, even where there are billions" {
   minus_one = field.from_integer(-1)
   expect (try minus_one.root(index)).power(index) == minus_one
   expect field.generator().root(index) is none
+}
+
+test "a power has all its roots, in any field and for any index" (seed: Int, drawn_index: u32) {
+  var rng = random.new(seed)
+  a = drawn_element(drawn_field(edit rng), edit rng)
+  index = Int(drawn_index) + 1
+  power = a.power(index)
+  expect (try power.root(index)).power(index) == power
+
+  // The longest lists would take gigabytes.
+  count = if a.is_zero() { 1 } else { index.gcd(a.field.size() - 1) }
+  if count < 1000 {
+    roots = power.roots(index)
+    expect roots.has(a) and roots.size == count
+    expect_different_roots(roots, index, power)
+  }
+}
+
+test "every nonzero element is a root of one, and only zero is a root of zero" {
+  field = Field.new(65_537)
+  expect field.one().roots(65_536) == field.elements().filter(a => not a.is_zero())
+  expect field.zero().roots(65_536) == [field.zero()]
 }

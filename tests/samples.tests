@@ -72,6 +72,28 @@ fn supplied_field(moduli: [(Int, Int, Int)]) -> Field {
   field
 }
 
+// Returns a field of any prime, degree and modulus, so that the seed decides and no list does.
+pub fn drawn_field(edit rng: random.Rng) -> Field {
+  degree = 1 + rng.below(if rng.below(2) == 0 { 6 } else { 32 })
+  loop {
+    prime = 2 + rng.below(1 << (1 + rng.below(32 / degree + 1)))
+    return field_with_drawn_modulus(prime, degree, edit rng) catch e {
+      if e is :not_prime(_) | :too_large { continue }
+      fail e
+    }
+  }
+}
+
+pub fn field_with_drawn_modulus(prime: Int, degree: Int, edit rng: random.Rng) -> Field {
+  loop {
+    return field_modulo(prime, degree, rng.below(1 << 32)) catch :reducible(_) { continue }
+  }
+}
+
+pub fn drawn_element(field: Field, edit rng: random.Rng) -> Element {
+  field.element(rng.below(field.size()))
+}
+
 // Returns some nonzero elements, including the first and the last.
 pub fn nonzero_elements(field: Field, count: Size) -> List<Element> {
   var rng = random.new(field.size())
