@@ -9,4 +9,7 @@ stet new "$folder/app" tool empty
 cd "$folder/app"
 stet add "$package" local/finitefield
 
-test -f deps/local.finitefield/src/field_laws.stet
+# A file that nothing imports isn't copied, and `stet prove deps` would pass without its claims.
+for file in $(cd "$package" && ls src/*.stet src/*/*.stet); do
+  test -f "deps/local.finitefield/$file" || { echo "an importer doesn't get $file"; exit 1; }
+done
