@@ -6,6 +6,7 @@ pub module
 import ./src/element
 import ./src/embedding
 import ./src/field
+import ./src/field_laws  // Nothing calls these, but `stet add` only copies what's imported.
 import ./src/modulus
 import ./src/polynomial
 
