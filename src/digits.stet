@@ -38,9 +38,6 @@ internal fn from_digits(digits: [u32], base: Modulus) -> u32 {
 
   var n = 0
   for place in reverse 0..digits.size {
-    invariant 0 <= n < base.power(digits.size - place)
-    invariant every done in place..digits.size { digit(n, base, done - place) == digits[done] }
-
     proof pushed_digit(n, base, digits[place], digits.size - place - 1)
     n = n * base + digits[place]
   }

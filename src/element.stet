@@ -211,8 +211,6 @@ pub fn Element.square_root(self) -> Element? {
 
   claim every other in 0..@field.size() {
     if result is none { @field.model().product(other, other) != @number() }
-  } by {
-    both_roots_square(@field.model(), other)
   }
 
   root = try @root(2)

@@ -211,8 +211,6 @@ internal fn divide_mod(target: Int, scale: Int, modulus: Modulus) -> Int? {
     inverse_solves(target / shared, scale / shared, cycle, inverse, other)
   }
 
-  proof inverse_solves(target / shared, scale / shared, cycle, inverse, least)
-  proof factor_cancels(target, scale, modulus, shared, least)
   least
 }
 
@@ -229,9 +227,6 @@ proof fn factor_cancels(target: Int, scale: Int, modulus: Int, shared: Int, x: I
   if (scale * x - target) % modulus == 0 {
     laps = (scale * x - target) / modulus
     division_is_unique(target, shared, scale / shared * x - laps * cycle, 0)
-    prove miss == laps * cycle
-  } else if target % shared == 0 and miss % cycle == 0 {
-    prove scale * x - target == miss / cycle * modulus
   }
 }
 

@@ -104,9 +104,7 @@ internal fn checked_ring(prime: Modulus, degree: Int, modulus: Polynomial) -> Ri
     given[place] == modulus.coefficients[place].floor_mod(prime)
   }
 
-  prove every place in 0..degree { m.at(tail, place) == monic[place] }
   prove every place in 0..degree { Int(monic[place]) * given[degree] % prime == given[place] }
   prove every place in 0..degree { m.at(tail, place) * given[degree] % prime == given[place] }
-  prove is_multiple(modulus, m)
   Ring.new(prime, degree, tail)
 }

@@ -56,6 +56,7 @@ proof fn eulers_criterion(m: Model, g: Int, root: Int, index: Int, shared: Int) 
 
   claim m.power(m.power(root, index), period(m) / shared) == 1
 
+  // Together the two exponents make a multiple of the period.
   prove index * (period(m) / shared) == period(m) * (index / shared)
 
   exponents_multiply(m, root, index, period(m) / shared)

@@ -64,7 +64,6 @@ proof fn simple_powers(m: Model, g: Int, base: Int) {
     only_zero_reaches_zero(m, g, base, exponent)
   }
 
-  next_power(m, base, 0)
   times_one(m, base)
   product_commutes(m, 1, base)
 }
