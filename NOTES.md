@@ -2,10 +2,14 @@
 
 ## Open questions about the spec
 - How small is "small"? A field may have up to 2^32 elements, so that GF(2^32) is included and a
-  logarithm never takes more than a few milliseconds. A larger one is refused.
+  logarithm takes at most some tens of milliseconds. A larger one is refused.
 - Are two fields of one size the same field? Only if they have the same defining polynomial, since
-  otherwise one number would stand for two different elements.
-- Which roots are meant? Square roots, and roots of any other positive index.
+  otherwise one number could stand for two different elements. That can't happen in a prime field,
+  so those could all be one field, but today GF(7) modulo x and `Field.new(7)` need a map too.
+- Which roots are meant? Square roots, and roots of any other positive index. An index below 1
+  panics, as a caller's mistake. It could be a failure instead, which every caller would then meet.
+- Should `roots` have a limit? It has none, and lists them all in memory, so the 2^32 - 1 roots of
+  one in GF(2^32) would need over 80 GB. It could refuse a long list, or return an unsorted iterator.
 
 ## Rules that must always hold
 1. Every nonzero element times its inverse is exactly one, and zero has no inverse.

@@ -50,7 +50,7 @@ An element is a polynomial in x, and its *number* has those coefficients as digi
 | `log()?`, `log_base(b)?` | The least exponent that takes the generator, or b, to this element. |
 | `order()?` | The least positive exponent that takes this element to one. |
 | `square_root()?` | The square root that has the smaller number. |
-| `root(k)?`, `roots(k)` | One kth root, or a list of them all. A k below 1 panics. |
+| `root(k)?`, `roots(k)` | One kth root, or a list of them all. A k below 1 panics. The list can have k elements, at about 20 bytes each, so limit a k that comes from outside. |
 | `minimal_polynomial()` | Its minimal polynomial over GF(prime). |
 
 | Embedding | |
@@ -62,7 +62,7 @@ An element is a polynomial in x, and its *number* has those coefficients as digi
 
 A `Polynomial` has integer coefficients, which a field reads modulo its prime. Make one with `Polynomial.new(coefficients)` or `Polynomial.from_bits(bits)`, and read it with `coefficients`, `degree()` and `at(element)`.
 
-Two fields are the same if they have the same prime and modulus. The modulus that the package finds is the first primitive one, such as 0x11d for GF(2^8). It isn't always the Conway polynomial that GAP and Sage use, so pass theirs if you exchange numbers with them.
+Two fields are the same if they have the same prime and modulus. The modulus that the package finds is the first primitive one, such as 0x11d for GF(2^8). It isn't always the Conway polynomial that GAP and Sage use, so pass theirs if you exchange numbers with them. A field can't be a `const`, so build it once and pass it around.
 
 ## Speed
 These are rough times from bench/main.stet. They depend on the operands, so don't use this package for secrets.
@@ -75,28 +75,31 @@ These are rough times from bench/main.stet. They depend on the operands, so don'
 | GF(2^31) | 0.3 ms | 33 ns | 150 ns | 1.8 µs | 4 ms |
 | GF(3^20) | 7 ms | 700 ns | 32 µs | 300 µs | 1 ms |
 
+The slowest logs are in GF(5^13), at 10 to 20 ms.
+
 ## What's proved, checked and tested
-**Proved,** for every call that returns. That a call doesn't panic, and that it ends, is only tested.
+**Proved,** for every call that returns. That a call doesn't panic, and that it ends, is only tested. Every answer that comes from a table also rests on a check that's made when the table is built.
 - Two fields are equal exactly if their primes and moduli are. A call that combines two elements fails if their fields aren't equal, and so does a map that's given an element of the wrong field.
-- `plus`, `minus`, `negated`, `times` and `power` give the answers of polynomial arithmetic modulo the field's prime and `modulus()`, with tables or without. src/model.stet defines that arithmetic. Products are also commutative and associative, and distribute over sums.
+- `plus`, `minus`, `negated`, `times`, `power`, `from_integer` and a polynomial's `at` give the answers of polynomial arithmetic modulo the field's prime and `modulus()`, with tables or without. src/model.stet defines that arithmetic. Products are also commutative and associative, and distribute over sums.
 - `inverse` fails just for zero, and otherwise its product with the element is one. A quotient times its divisor is the dividend. In a large extension field these rest on a check, as listed below.
-- A field has the prime, degree and size that were asked for, and that prime really is one.
-- The generator's powers reach every nonzero element, and no two nonzero elements have the product zero. So no field has a modulus that can be factored. That the search finds a generator, and finds the first, is only tested.
-- Every nonzero element has a `log`, which is the least exponent that takes the generator to it. Without tables this rests on a check.
+- A field has the prime, degree and size that were asked for, and that prime really is one. With no modulus, `Field.new` refuses just a non-prime, a degree below 1 or a size above 2^32, and gives a true reason.
+- A supplied polynomial that's accepted becomes the field's modulus, divided by its leading coefficient. If the size is allowed, it gets `:wrong_degree` exactly if its degree modulo the prime isn't the field's. The evidence in a `:reducible` is about that same polynomial and prime.
+- The generator's powers reach every nonzero element, and no two nonzero elements have the product zero. So no field has a modulus that can be factored. That holds because each field's generator is tested as it's searched for, with a panic if there's none. That the search finds one, and finds the first, is only tested.
+- Every nonzero element has a `log`, which is the least exponent that takes the generator to it. `log_base` gives the least exponent for its base, and none only if there isn't one. Both rest on a check.
 
 **Checked at run time,** with a panic if the package were wrong:
 - When tables are built, each nonzero element appears once among the powers, and has the matching log.
 - In an extension field without tables, each inverse is multiplied back. In any field without tables, the generator is raised to each `log`.
-- What `root` finds, raised to the index, is the element. `square_root` rests on the same check.
+- What `root` finds, raised to the index, is the element. If it finds none, Euler's criterion confirms that there's none. `square_root` rests on the same checks.
 - A refused polynomial's two factors multiply back to it, and neither is a constant.
 
 The proved arithmetic makes the checks on inverses, logs and roots.
 
 **Only tested:** everything else, and in particular:
-- A polynomial that can't be factored is accepted and becomes the field's modulus. One that can gets a refusal with a smallest factor. Both are compared with trial division on small polynomials, and tried on large ones whose factors are known.
+- A polynomial that can't be factored is accepted. One that can gets a refusal with a smallest factor. Both are compared with trial division on small polynomials, and tried on large ones whose factors are known.
 - The modulus that the package finds is the first primitive one.
-- A root is found if there is one, `square_root` picks the smaller, and `roots` lists them all.
-- `log_base`, `order` and minimal polynomials are right.
+- `square_root` picks the smaller root, and `roots` lists all the roots and nothing else.
+- `order` and minimal polynomials are right.
 - A map keeps sums and products, sends no two elements to one, and sends x to the smallest root. `preimage` undoes it, and `then` does what its two parts do.
 
-Roots, logs, orders, minimal polynomials and maps are tried on every element of some small fields, and on samples from the largest, under moduli that are primitive and ones that aren't. A script builds all 6,948 sizes of field that have degree 2 or more, and tries an element of each.
+Roots, logs, orders, minimal polynomials and maps are tried on every element of some small fields, and on samples from the largest, under moduli that are primitive and ones that aren't. Roots, orders and maps are also tried in fields that are drawn at random. A script builds all 6,948 sizes of field that have degree 2 or more, and tries an element of each.

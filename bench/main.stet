@@ -50,6 +50,7 @@ fn main() {
     (2, 31),
     (2, 32),
     (3, 20),
+    (5, 13),  // This has the slowest logs.
     (65_521, 2),
     (4_294_967_087, 1),
   ] {
