@@ -7,6 +7,7 @@ import ./src/element
 import ./src/embedding
 import ./src/field
 import ./src/field_laws  // Nothing calls these, but `stet add` only copies what's imported.
+import ./src/field_polynomial
 import ./src/modulus
 import ./src/polynomial
 
@@ -15,6 +16,7 @@ pub type Element = element.Element
 pub type Elements = field.Elements
 pub type Embedding = embedding.Embedding
 pub type Polynomial = polynomial.Polynomial
+pub type FieldPolynomial = field_polynomial.FieldPolynomial
 
 // The ways that a call can fail.
 pub type FieldError = field.FieldError

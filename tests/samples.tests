@@ -1,6 +1,6 @@
 // The fields and elements that the other tests try.
 
-import finitefield { Element, Field, Polynomial }
+import finitefield { Element, Field, FieldPolynomial, Polynomial }
 import random
 import ./plain { Plain }
 
@@ -107,4 +107,26 @@ pub fn nonzero_elements(field: Field, count: Size) -> List<Element> {
 
 pub fn model_of(field: Field) -> Plain {
   Plain { prime: field.prime(), modulus: field.modulus().coefficients }
+}
+
+pub fn elements(field: Field, numbers: [Int]) -> List<Element> {
+  numbers.map(number => field.element(number))
+}
+
+// The polynomial whose coefficients have these numbers, starting with the constant term.
+pub fn over(field: Field, numbers: [Int]) -> FieldPolynomial {
+  FieldPolynomial.new(field, elements(field, numbers))
+}
+
+pub fn numbers_of(polynomial: FieldPolynomial) -> List<Int> {
+  polynomial.coefficients().map(coefficient => coefficient.number())
+}
+
+// Two fields that have the same numbers, and so are the easiest to mix up.
+pub fn lookalike_fields() -> (Field, Field) {
+  if each(true, false) {
+    (field_modulo(2, 8, 0x1d), field_modulo(2, 8, 0x1b))
+  } else {
+    (Field.new(7), field_modulo(7, 1, 0))
+  }
 }

@@ -1,0 +1,53 @@
+// Polynomials whose coefficients are elements of a field.
+
+import ./element { DifferentFields, Element }
+import ./field { Field }
+import ./polynomial { Polynomial }
+import ./polynomial_ring { without_leading_zeros }
+
+// A polynomial knows its field even if it's zero, so it can refuse to combine with one from
+// another.
+pub type FieldPolynomial {
+  pub readonly field: Field,
+  values: List<u32>,  // The coefficients' numbers, starting with the constant term.
+} where values.last() != 0, every value in values { value < field.size() }
+
+internal fn FieldPolynomial.of(field: Field, take values: List<u32>) -> FieldPolynomial {
+  FieldPolynomial { field, values }
+}
+
+// Returns the elements' bare numbers, as long as they're all from this field.
+fn values_in(field: Field, elements: [Element]) -> List<u32> fails DifferentFields {
+  var values = List<u32>()
+  for element in elements { values.push(element.value_in(field)) }
+  values
+}
+
+// The constant term comes first, and leading zeros are dropped.
+pub fn FieldPolynomial.new(field: Field, coefficients: [Element]) -> FieldPolynomial
+    fails DifferentFields {
+  FieldPolynomial.of(field, without_leading_zeros(values_in(field, coefficients)))
+}
+
+// Reads each of the integer coefficients modulo the field's prime, and not as an element's number.
+pub fn FieldPolynomial.from_integers(field: Field, polynomial: Polynomial) -> FieldPolynomial {
+  values = polynomial.coefficients.map(n => u32(n.floor_mod(field.prime())))
+  FieldPolynomial.of(field, without_leading_zeros(values))
+}
+
+// The constant term comes first, and the last one is never zero.
+pub fn FieldPolynomial.coefficients(self) -> List<Element> {
+  @values.map(value => Element.of(@field, value))
+}
+
+// The highest power of x, or -1 for the zero polynomial.
+pub fn FieldPolynomial.degree(self) -> Int { @values.size - 1 }
+
+pub fn FieldPolynomial.is_zero(self) -> Bool { @values.is_empty() }
+
+// Polynomials over different fields are never equal, even if both are zero.
+FieldPolynomial is Equal
+
+FieldPolynomial is Shown {
+  fn text(self) -> Text { "{Polynomial.from_residues(@values)}" }
+}
