@@ -3,7 +3,7 @@
 import ./element { DifferentFields, Element }
 import ./field { Field }
 import ./polynomial { Polynomial }
-import ./polynomial_ring { without_leading_zeros }
+import ./polynomial_ring { PolynomialRing, without_leading_zeros }
 
 // A polynomial knows its field even if it's zero, so it can refuse to combine with one from
 // another.
@@ -15,6 +15,15 @@ pub type FieldPolynomial {
 internal fn FieldPolynomial.of(field: Field, take values: List<u32>) -> FieldPolynomial {
   FieldPolynomial { field, values }
 }
+
+// Returns the coefficients' bare numbers, as long as they're from the field that the caller works
+// in.
+internal fn FieldPolynomial.values_in(self, expected: Field) -> [u32] fails DifferentFields {
+  if @field != expected { fail DifferentFields { expected, found: @field } }
+  @values
+}
+
+fn FieldPolynomial.ring(self) -> PolynomialRing { PolynomialRing { field: @field.arithmetic.ring } }
 
 // Returns the elements' bare numbers, as long as they're all from this field.
 fn values_in(field: Field, elements: [Element]) -> List<u32> fails DifferentFields {
@@ -50,4 +59,33 @@ FieldPolynomial is Equal
 
 FieldPolynomial is Shown {
   fn text(self) -> Text { "{Polynomial.from_residues(@values)}" }
+}
+
+pub fn FieldPolynomial.plus(self, other: FieldPolynomial) -> FieldPolynomial fails DifferentFields {
+  FieldPolynomial.of(@field, @ring().add(@values, other.values_in(@field)))
+}
+
+pub fn FieldPolynomial.minus(self, other: FieldPolynomial) -> FieldPolynomial
+    fails DifferentFields {
+  FieldPolynomial.of(@field, @ring().subtract(@values, other.values_in(@field)))
+}
+
+pub fn FieldPolynomial.times(self, other: FieldPolynomial) -> FieldPolynomial
+    fails DifferentFields {
+  FieldPolynomial.of(@field, @ring().multiply(@values, other.values_in(@field)))
+}
+
+// The product with an element.
+pub fn FieldPolynomial.scaled_by(self, scale: Element) -> FieldPolynomial fails DifferentFields {
+  FieldPolynomial.of(@field, @ring().scale(@values, scale.value_in(@field)))
+}
+
+// The polynomial's value at x.
+pub fn FieldPolynomial.at(self, x: Element) -> Element fails DifferentFields {
+  Element.of(@field, @ring().value(@values, x.value_in(@field)))
+}
+
+// The formal derivative. A term whose power is a multiple of the prime adds nothing to it.
+pub fn FieldPolynomial.derivative(self) -> FieldPolynomial {
+  FieldPolynomial.of(@field, @ring().derivative(@values))
 }

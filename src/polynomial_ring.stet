@@ -22,6 +22,30 @@ internal fn PolynomialRing.add(self, a: [u32], b: [u32]) -> List<u32> {
   without_leading_zeros(sum)
 }
 
+internal fn PolynomialRing.subtract(self, a: [u32], b: [u32]) -> List<u32> {
+  @add(a, b.map(coefficient => @field.negate(coefficient)))
+}
+
+internal fn PolynomialRing.scale(self, polynomial: [u32], scale: u32) -> List<u32> {
+  without_leading_zeros(polynomial.map(coefficient => @field.multiply(coefficient, scale)))
+}
+
+internal fn PolynomialRing.value(self, polynomial: [u32], x: u32) -> u32 {
+  var value: u32 = 0
+  for coefficient in reverse polynomial {
+    value = @field.add(coefficient, @field.multiply(value, x))
+  }
+
+  value
+}
+
+internal fn PolynomialRing.derivative(self, polynomial: [u32]) -> List<u32> {
+  if polynomial.is_empty() { return [] }
+  without_leading_zeros(List.filled_by(polynomial.size - 1, power => {
+    @field.multiply(polynomial[power + 1], u32((power + 1) % @field.prime))
+  }))
+}
+
 internal fn PolynomialRing.multiply(self, a: [u32], b: [u32]) -> List<u32> {
   var product = List.filled(a.size + b.size, u32(0))
   for power, coefficient in a { @add_multiple(edit product[power..], b, coefficient) }

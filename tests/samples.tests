@@ -122,6 +122,13 @@ pub fn numbers_of(polynomial: FieldPolynomial) -> List<Int> {
   polynomial.coefficients().map(coefficient => coefficient.number())
 }
 
+// Its degree is below the limit. Small numbers come often, so that terms vanish and cancel.
+pub fn drawn_polynomial(field: Field, limit: Int, edit rng: random.Rng) -> FieldPolynomial {
+  over(field, List.filled_by(rng.below(limit + 1), _ => {
+    rng.below(if rng.below(3) == 0 { 2 } else { field.size() })
+  }))
+}
+
 // Two fields that have the same numbers, and so are the easiest to mix up.
 pub fn lookalike_fields() -> (Field, Field) {
   if each(true, false) {

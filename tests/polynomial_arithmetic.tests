@@ -1,0 +1,49 @@
+import finitefield { DifferentFields, Field, FieldPolynomial }
+import random
+import ./plain_polynomials as plain
+import ./samples {
+  drawn_element, drawn_field, drawn_polynomial, field_of_any_size, lookalike_fields, over,
+  small_field,
+}
+
+fn expect_plain_answers(field: Field, edit rng: random.Rng) {
+  a = drawn_polynomial(field, 9, edit rng)
+  b = drawn_polynomial(field, 9, edit rng)
+  x = drawn_element(field, edit rng)
+  expect a.plus(b) == plain.sum(a, b)
+  expect plain.sum(a.minus(b), b) == a
+  expect a.minus(a) == over(field, [])
+  expect a.times(b) == plain.product(a, b)
+  expect a.scaled_by(x) == plain.product(a, FieldPolynomial.new(field, [x]))
+  expect a.scaled_by(field.zero()) == over(field, [])
+  expect a.at(x) == plain.value(a, x)
+  expect a.derivative() == plain.derivative(a)
+}
+
+test "arithmetic agrees with the plain model in each kind of field" {
+  field = if each(true, false) { small_field() } else { field_of_any_size() }
+  var rng = random.new(field.size())
+  for _ in 0..20 { expect_plain_answers(field, edit rng) }
+}
+
+test "arithmetic agrees with the plain model in fields drawn at random" (seed: Int) {
+  var rng = random.new(seed)
+  expect_plain_answers(drawn_field(edit rng), edit rng)
+}
+
+test "a derivative reads each power modulo the prime" {
+  expect "{over(Field.new(3), [1, 0, 0, 0, 0, 0, 2]).derivative()}" == "0"
+  expect "{over(Field.new(2, 2), [1, 2, 3, 3, 1]).derivative()}" == "3x^2 + 2"
+}
+
+test "arithmetic refuses to mix fields, even for zero" {
+  (first, second) = lookalike_fields()
+  a = over(first, [each(0, 1)])
+  number = each(0, 1)
+  b = over(second, [number])
+  expect a.plus(b) fails DifferentFields { expected: first, found: second }
+  expect a.minus(b) fails DifferentFields { .. }
+  expect a.times(b) fails DifferentFields { .. }
+  expect a.scaled_by(second.element(number)) fails DifferentFields { .. }
+  expect a.at(second.element(number)) fails DifferentFields { .. }
+}
