@@ -1,6 +1,6 @@
 // Polynomials whose coefficients are elements of a field.
 
-import ./element { DifferentFields, Element }
+import ./element { DifferentFields, DivisionByZero, Element }
 import ./field { Field }
 import ./polynomial { Polynomial }
 import ./polynomial_ring { PolynomialRing, without_leading_zeros }
@@ -88,4 +88,42 @@ pub fn FieldPolynomial.at(self, x: Element) -> Element fails DifferentFields {
 // The formal derivative. A term whose power is a multiple of the prime adds nothing to it.
 pub fn FieldPolynomial.derivative(self) -> FieldPolynomial {
   FieldPolynomial.of(@field, @ring().derivative(@values))
+}
+
+// Returns the quotient and the remainder.
+pub fn FieldPolynomial.divided_by(
+  self,
+  other: FieldPolynomial,
+) -> (FieldPolynomial, FieldPolynomial) fails DifferentFields | DivisionByZero {
+  divisor = other.values_in(@field)
+  if divisor.is_empty() { fail DivisionByZero {} }
+  (quotient, remainder) = @ring().divide_by_any(@values, divisor)
+  (FieldPolynomial.of(@field, quotient), FieldPolynomial.of(@field, remainder))
+}
+
+// Divides by the leading coefficient, if there is one.
+fn FieldPolynomial.monic(self) -> FieldPolynomial {
+  if @is_zero() { self } else { FieldPolynomial.of(@field, @ring().monic(@values)) }
+}
+
+// The monic greatest common divisor, or zero if both are zero.
+pub fn FieldPolynomial.gcd(self, other: FieldPolynomial) -> FieldPolynomial fails DifferentFields {
+  FieldPolynomial.of(@field, @ring().gcd(@monic().values, other.values_in(@field)))
+}
+
+// The monic least common multiple, or zero if either is zero.
+pub fn FieldPolynomial.lcm(self, other: FieldPolynomial) -> FieldPolynomial fails DifferentFields {
+  shared = @gcd(other)
+  if shared.is_zero() { return shared }
+  (unshared, _) = @ring().divide(@values, shared.values)
+  FieldPolynomial.of(@field, @ring().multiply(unshared, other.values)).monic()
+}
+
+// The polynomial of a lower degree than the modulus whose product with this one is one, modulo
+// that. Returns none if their greatest common divisor isn't one.
+pub fn FieldPolynomial.inverse_mod(self, modulus: FieldPolynomial) -> FieldPolynomial?
+    fails DifferentFields | DivisionByZero {
+  divisor = modulus.values_in(@field)
+  if divisor.is_empty() { fail DivisionByZero {} }
+  FieldPolynomial.of(@field, try @ring().inverse_mod(@values, divisor))
 }

@@ -66,6 +66,15 @@ internal fn PolynomialRing.divide(self, a: [u32], monic_divisor: [u32]) -> (List
   (quotient, without_leading_zeros(rest))
 }
 
+// The same, for a divisor that has any leading coefficient.
+internal fn PolynomialRing.divide_by_any(self, a: [u32], divisor: [u32]) -> (List<u32>, List<u32>) {
+  require not divisor.is_empty()
+
+  scale = @field.inverse(divisor[divisor.size - 1])
+  (quotient, remainder) = @divide(a, @scale(divisor, scale))
+  (@scale(quotient, scale), remainder)
+}
+
 fn PolynomialRing.add_multiple(self, edit sum: [u32], polynomial: [u32], scale: u32) {
   if scale == 0 { return }
   for power, coefficient in polynomial {
@@ -100,6 +109,22 @@ internal fn PolynomialRing.gcd(self, monic: [u32], other: [u32]) -> List<u32> {
   }
 
   divisor
+}
+
+// Returns none if `a` shares a factor with the modulus. This is the extended Euclidean algorithm.
+internal fn PolynomialRing.inverse_mod(self, a: [u32], modulus: [u32]) -> List<u32>? {
+  require not modulus.is_empty()
+
+  // Each remainder is its weight times `a`, give or take a multiple of the modulus.
+  var remainder = copy modulus, weight = List<u32>()
+  var next_remainder = @divide_by_any(a, modulus).1, next_weight: List<u32> = [1]
+  while not next_remainder.is_empty() {
+    (quotient, rest) = @divide_by_any(remainder, next_remainder)
+    (remainder, next_remainder) = (next_remainder, rest)
+    (weight, next_weight) = (next_weight, @subtract(weight, @multiply(quotient, next_weight)))
+  }
+
+  if remainder.size == 1 { @scale(weight, @field.inverse(remainder[0])) } else { none }
 }
 
 internal fn PolynomialRing.power_mod(

@@ -1,6 +1,8 @@
 // A slow and obvious model of polynomials over a field. It does all its arithmetic on elements.
 
-import finitefield { Element, FieldPolynomial }
+import finitefield { Element, Field, FieldPolynomial }
+import ./plain { digits }
+import ./samples { over }
 
 fn coefficient(a: FieldPolynomial, power: Int) -> Element {
   a.coefficients().get(power) else a.field.zero()
@@ -42,4 +44,27 @@ pub fn derivative(a: FieldPolynomial) -> FieldPolynomial {
   }
 
   FieldPolynomial.new(a.field, coefficients)
+}
+
+// Takes away a multiple of the divisor that cancels the leading term, for as long as there's one.
+pub fn remainder(a: FieldPolynomial, divisor: FieldPolynomial) -> FieldPolynomial {
+  var rest = a
+  while rest.degree() >= divisor.degree() {
+    ratio = coefficient(rest, rest.degree()).divided_by(coefficient(divisor, divisor.degree()))
+    term = List.filled(rest.degree() - divisor.degree(), a.field.zero()) + [ratio.negated()]
+    rest = sum(rest, product(FieldPolynomial.new(a.field, term), divisor))
+  }
+
+  rest
+}
+
+pub fn divides(divisor: FieldPolynomial, a: FieldPolynomial) -> Bool {
+  remainder(a, divisor).is_zero()
+}
+
+pub fn is_monic(a: FieldPolynomial) -> Bool { coefficient(a, a.degree()).is_one() }
+
+// Every polynomial whose degree is below the limit, by degree and then from the highest power down.
+pub fn all_below(field: Field, limit: Int) -> List<FieldPolynomial> {
+  List.filled_by(field.size().pow(limit), n => over(field, digits(n, field.size(), limit)))
 }
