@@ -25,3 +25,4 @@ pub type OutOfRange = field.OutOfRange
 pub type DifferentFields = element.DifferentFields
 pub type DivisionByZero = element.DivisionByZero
 pub type NotASubfield = embedding.NotASubfield
+pub type RepeatedX = field_polynomial.RepeatedX

@@ -23,7 +23,9 @@ internal fn FieldPolynomial.values_in(self, expected: Field) -> [u32] fails Diff
   @values
 }
 
-fn FieldPolynomial.ring(self) -> PolynomialRing { PolynomialRing { field: @field.arithmetic.ring } }
+fn ring_over(field: Field) -> PolynomialRing { PolynomialRing { field: field.arithmetic.ring } }
+
+fn FieldPolynomial.ring(self) -> PolynomialRing { ring_over(@field) }
 
 // Returns the elements' bare numbers, as long as they're all from this field.
 fn values_in(field: Field, elements: [Element]) -> List<u32> fails DifferentFields {
@@ -42,6 +44,32 @@ pub fn FieldPolynomial.new(field: Field, coefficients: [Element]) -> FieldPolyno
 pub fn FieldPolynomial.from_integers(field: Field, polynomial: Polynomial) -> FieldPolynomial {
   values = polynomial.coefficients.map(n => u32(n.floor_mod(field.prime())))
   FieldPolynomial.of(field, without_leading_zeros(values))
+}
+
+// The monic polynomial that has just these roots, each as many times as it's listed.
+pub fn FieldPolynomial.from_roots(field: Field, roots: [Element]) -> FieldPolynomial
+    fails DifferentFields {
+  FieldPolynomial.of(field, ring_over(field).from_roots(values_in(field, roots)))
+}
+
+// Two points had this x.
+pub data RepeatedX { x: Element }
+
+RepeatedX is Shown {
+  fn text(self) -> Text { "two points have the x {@x}" }
+}
+
+// The polynomial of the lowest degree that passes through each (x, y). No x may be given twice,
+// even with the same y.
+pub fn FieldPolynomial.from_points(field: Field, points: [(Element, Element)]) -> FieldPolynomial
+    fails DifferentFields | RepeatedX {
+  xs = values_in(field, points.map(point => point.0))
+  ys = values_in(field, points.map(point => point.1))
+  for at, x in xs {
+    if xs[..at].has(x) { fail RepeatedX { x: Element.of(field, x) } }
+  }
+
+  FieldPolynomial.of(field, ring_over(field).interpolate(xs, ys))
 }
 
 // The constant term comes first, and the last one is never zero.

@@ -143,3 +143,24 @@ internal fn PolynomialRing.power_mod(
 
   power
 }
+
+// The monic polynomial that has just these roots.
+internal fn PolynomialRing.from_roots(self, roots: [u32]) -> List<u32> {
+  var product: List<u32> = [1]
+  for root in roots { product = @multiply([@field.negate(root), 1], product) }
+  product
+}
+
+// The polynomial of the lowest degree through these points, whose x's have to differ. This is
+// Newton's method, which reaches each point by adding something that's zero at the earlier ones.
+internal fn PolynomialRing.interpolate(self, xs: [u32], ys: [u32]) -> List<u32> {
+  var polynomial = List<u32>(), vanishing: List<u32> = [1]
+  for at, x in xs {
+    miss = @field.add(ys[at], @field.negate(@value(polynomial, x)))
+    scale = @field.multiply(miss, @field.inverse(@value(vanishing, x)))
+    polynomial = @add(polynomial, @scale(vanishing, scale))
+    vanishing = @multiply([@field.negate(x), 1], vanishing)
+  }
+
+  polynomial
+}

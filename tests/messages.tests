@@ -1,4 +1,4 @@
-import finitefield { Embedding, Field, Polynomial }
+import finitefield { Embedding, Field, FieldPolynomial, Polynomial }
 
 fn refusal(prime: Int, degree: Int, bits: u64) -> Text {
   _ = Field.new(prime, degree, Polynomial.from_bits(bits)) catch e { return "{e}" }
@@ -28,4 +28,11 @@ test "a failure says what went wrong" {
     == "expected an element of GF(2^2) modulo x^2 + x + 1, but found one of GF(3) modulo x + 1"
   expect message(() => { _ = Embedding.new(three, four) })
     == "GF(3) modulo x + 1 doesn't fit inside GF(2^2) modulo x^2 + x + 1"
+}
+
+test "a polynomial's failure says what went wrong" {
+  three = Field.new(3)
+  point = (three.element(2), three.one())
+  expect message(() => { _ = FieldPolynomial.from_points(three, [point, point]) })
+    == "two points have the x 2"
 }
