@@ -17,6 +17,7 @@ pub type Elements = field.Elements
 pub type Embedding = embedding.Embedding
 pub type Polynomial = polynomial.Polynomial
 pub type FieldPolynomial = field_polynomial.FieldPolynomial
+pub type Factor = field_polynomial.Factor
 
 // The ways that a call can fail.
 pub type FieldError = field.FieldError
@@ -26,3 +27,4 @@ pub type DifferentFields = element.DifferentFields
 pub type DivisionByZero = element.DivisionByZero
 pub type NotASubfield = embedding.NotASubfield
 pub type RepeatedX = field_polynomial.RepeatedX
+pub type ZeroPolynomial = field_polynomial.ZeroPolynomial

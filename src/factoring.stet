@@ -1,4 +1,4 @@
-// Finds a factor of a polynomial over a finite field.
+// Finds the factors of a polynomial over a finite field.
 
 import random
 import ./polynomial_ring { PolynomialRing, without_leading_zeros }
@@ -19,26 +19,97 @@ internal fn smallest_factor(ring: PolynomialRing, monic: [u32]) -> List<u32>? {
   none
 }
 
-// Given a product of different irreducible monic polynomials of this degree, returns one of them.
+// Returns each irreducible monic factor up to this degree, with how many times it divides. They
+// come in order of degree, and then of their coefficients from the highest power down.
 //
-// This is the method of Cantor and Zassenhaus. Its seed is fixed, so its answer never varies.
-internal fn one_factor(ring: PolynomialRing, product: [u32], degree: Int) -> List<u32> {
-  var rng = random.new(1), factors = copy product
-  while factors.size - 1 > degree {
-    trial = List.filled_by(factors.size - 1, _ => u32(rng.below(ring.field.size)))
-    some_factors = ring.gcd(factors, splitter(ring, without_leading_zeros(trial), factors, degree))
-    if some_factors.size > 1 { factors = some_factors }
+// This takes out one degree at a time, as `smallest_factor` finds them. Every copy of a factor goes
+// at once, so no lower degree is left to show up in a later step.
+internal fn factors_up_to(
+  ring: PolynomialRing,
+  monic: [u32],
+  top_degree: Int,
+) -> List<(List<u32>, Int)> {
+  var found = List<(List<u32>, Int)>(), rest = copy monic, power_of_x: List<u32> = [0, 1]
+  for degree in 1..=top_degree {
+    // What's left has no room for two factors.
+    if rest.size - 1 < 2 * degree {
+      if 1 <= rest.size - 1 <= top_degree { found.push((rest, 1)) }
+      break
+    }
+
+    power_of_x = ring.power_mod(power_of_x, ring.field.size, rest)
+    product = ring.gcd(rest, ring.subtract(power_of_x, [0, 1]))
+    for factor in every_factor(ring, product, degree) {
+      found.push((factor, divide_out(ring, edit rest, factor)))
+    }
   }
 
+  found
+}
+
+// Divides by the factor for as long as that leaves no remainder, and returns how many times it did.
+fn divide_out(ring: PolynomialRing, edit polynomial: List<u32>, factor: [u32]) -> Int {
+  var count = 0
+  loop {
+    (quotient, remainder) = ring.divide(polynomial, factor)
+    if not remainder.is_empty() { return count }
+    polynomial = quotient
+    count += 1
+  }
+}
+
+// Given a product of different irreducible monic polynomials of this degree, returns one of them.
+// The seed is fixed, so its answer never varies.
+internal fn one_factor(ring: PolynomialRing, product: [u32], degree: Int) -> List<u32> {
+  var rng = random.new(1), factors = copy product
+  while factors.size - 1 > degree { factors = some_factors(ring, factors, degree, edit rng) }
   factors
+}
+
+// The same, but returns them all in order.
+fn every_factor(ring: PolynomialRing, product: [u32], degree: Int) -> List<List<u32>> {
+  var rng = random.new(1), found = List<List<u32>>(), unsplit: List<List<u32>> = [copy product]
+  while unsplit.pop() is some(factors) {
+    if factors.size - 1 == degree {
+      found.push(factors)
+    } else if factors.size - 1 > degree {
+      part = some_factors(ring, factors, degree, edit rng)
+      unsplit.push(ring.divide(factors, part).0)
+      unsplit.push(part)
+    }
+  }
+
+  found.sorted_by(factor => factor.reversed())
+}
+
+// Given a product of two or more such polynomials, returns the product of some but not all of them.
+// This is the method of Cantor and Zassenhaus.
+fn some_factors(
+  ring: PolynomialRing,
+  product: [u32],
+  degree: Int,
+  edit rng: random.Rng,
+) -> List<u32> {
+  loop {
+    trial = List.filled_by(product.size - 1, _ => u32(rng.below(ring.field.size)))
+    part = ring.gcd(product, splitter(ring, without_leading_zeros(trial), product, degree))
+    if 1 < part.size < product.size { return part }
+  }
 }
 
 // Turns a random polynomial into one that each factor of the product divides about half the time.
 fn splitter(ring: PolynomialRing, trial: [u32], product: [u32], degree: Int) -> List<u32> {
-  // Modulo each factor, this power is 1 if the trial is a nonzero square.
+  // Modulo each factor, the power (q^degree - 1) / 2 is 1 if the trial is a nonzero square. That
+  // exponent needn't fit in an Int, so it's taken a digit at a time in base q. Each is (q - 1) / 2.
   if ring.field.prime != 2 {
-    half = (ring.field.size.pow(degree) - 1) / 2
-    return ring.add(ring.power_mod(trial, half, product), [ring.field.negate(1)])
+    digit_power = ring.power_mod(trial, (ring.field.size - 1) / 2, product)
+    var power = digit_power
+    for _ in 1..degree {
+      shifted = ring.power_mod(power, ring.field.size, product)
+      power = ring.divide(ring.multiply(shifted, digit_power), product).1
+    }
+
+    return ring.subtract(power, [1])
   }
 
   // In characteristic 2 everything is a square, so this uses the trace, which is 0 or 1.

@@ -1,6 +1,7 @@
 // Polynomials whose coefficients are elements of a field.
 
 import ./element { DifferentFields, DivisionByZero, Element }
+import ./factoring { factors_up_to }
 import ./field { Field }
 import ./polynomial { Polynomial }
 import ./polynomial_ring { PolynomialRing, without_leading_zeros }
@@ -154,4 +155,25 @@ pub fn FieldPolynomial.inverse_mod(self, modulus: FieldPolynomial) -> FieldPolyn
   divisor = modulus.values_in(@field)
   if divisor.is_empty() { fail DivisionByZero {} }
   FieldPolynomial.of(@field, try @ring().inverse_mod(@values, divisor))
+}
+
+// Every element is a root of zero, and everything is a factor of it, so neither can be listed.
+pub data ZeroPolynomial {}
+
+ZeroPolynomial is Shown {
+  fn text(self) -> Text { "the zero polynomial has no list of roots or factors" }
+}
+
+pub data Factor { polynomial: FieldPolynomial, multiplicity: Int }
+
+// Returns the leading coefficient and the distinct monic irreducible factors. Those come in order
+// of degree, and then of their coefficients' numbers from the highest power down.
+pub fn FieldPolynomial.factors(self) -> (Element, List<Factor>) fails ZeroPolynomial {
+  if @is_zero() { fail ZeroPolynomial {} }
+  leading = Element.of(@field, @values[@degree()])
+  factors = factors_up_to(@ring(), @monic().values, @degree()).map(((values, multiplicity)) => {
+    Factor { polynomial: FieldPolynomial.of(@field, values), multiplicity }
+  })
+
+  (leading, factors)
 }

@@ -35,4 +35,6 @@ test "a polynomial's failure says what went wrong" {
   point = (three.element(2), three.one())
   expect message(() => { _ = FieldPolynomial.from_points(three, [point, point]) })
     == "two points have the x 2"
+  expect message(() => { _ = FieldPolynomial.new(three, []).factors() })
+    == "the zero polynomial has no list of roots or factors"
 }

@@ -1,6 +1,6 @@
 // A slow and obvious model of polynomials over a field. It does all its arithmetic on elements.
 
-import finitefield { Element, Field, FieldPolynomial }
+import finitefield { Element, Factor, Field, FieldPolynomial }
 import ./plain { digits }
 import ./samples { over }
 
@@ -67,4 +67,36 @@ pub fn is_monic(a: FieldPolynomial) -> Bool { coefficient(a, a.degree()).is_one(
 // Every polynomial whose degree is below the limit, by degree and then from the highest power down.
 pub fn all_below(field: Field, limit: Int) -> List<FieldPolynomial> {
   List.filled_by(field.size().pow(limit), n => over(field, digits(n, field.size(), limit)))
+}
+
+pub fn multiplied_out(leading: Element, factors: [Factor]) -> FieldPolynomial {
+  var whole = FieldPolynomial.new(leading.field, [leading])
+  for factor in factors {
+    for _ in 0..factor.multiplicity { whole = product(whole, factor.polynomial) }
+  }
+
+  whole
+}
+
+// The highest power of a polynomial that divides a nonzero one.
+pub fn multiplicity(factor: FieldPolynomial, a: FieldPolynomial) -> Int {
+  var count = 0, power = factor
+  while divides(power, a) {
+    count += 1
+    power = product(power, factor)
+  }
+
+  count
+}
+
+// Every irreducible monic polynomial whose degree is below the limit, in order, found by a sieve.
+pub fn irreducibles_below(field: Field, limit: Int) -> List<FieldPolynomial> {
+  var found = List<FieldPolynomial>()
+  for a in all_below(field, limit) {
+    if a.degree() >= 1 and is_monic(a) and not found.any(factor => divides(factor, a)) {
+      found.push(a)
+    }
+  }
+
+  found
 }

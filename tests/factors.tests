@@ -1,0 +1,100 @@
+import finitefield { Embedding, Factor, Field, FieldPolynomial, ZeroPolynomial }
+import random
+import ./plain_polynomials as plain
+import ./samples { drawn_element, drawn_field, field_of_any_size, numbers_of, over }
+
+fn factored(prime: Int, degree: Int, numbers: [Int]) -> Text {
+  (leading, factors) = over(Field.new(prime, degree), numbers).factors()
+  "{leading}" + factors.map(factor => " ({factor.polynomial})^{factor.multiplicity}").join("")
+}
+
+test factored {
+  3, 1, [1, 0, 0, 0, 0, 0, 2] => "2 (x + 1)^3 (x + 2)^3"
+  2, 2, [2, 0, 1, 0]          => "1 (x + 3)^2"
+  2, 2, [3]                   => "3"
+  2, 2, [2, 1, 1]             => "1 (x^2 + x + 2)^1"
+}
+
+expect factored(2, 1, [1] + List.filled(13, 0) + [1])
+  == "1 (x + 1)^2 (x^3 + x + 1)^2 (x^3 + x^2 + 1)^2"
+
+expect factored(2, 2, []) fails ZeroPolynomial {}
+
+test "every small polynomial has the factors that trial division finds" {
+  (prime, degree, limit) = each((2, 1, 8), (3, 1, 5), (2, 2, 4), (5, 1, 4))
+  field = Field.new(prime, degree)
+  irreducibles = plain.irreducibles_below(field, limit)
+  for a in plain.all_below(field, limit)[1..] {
+    (leading, factors) = a.factors()
+    expect plain.multiplied_out(leading, factors) == a
+    expect factors
+      == irreducibles
+        .map(polynomial => Factor { polynomial, multiplicity: plain.multiplicity(polynomial, a) })
+        .filter(factor => factor.multiplicity > 0)
+  }
+}
+
+// Multiplies distinct irreducible polynomials together, some of them repeatedly, and factors that.
+fn expect_found_again(field: Field, irreducibles: [FieldPolynomial], edit rng: random.Rng) {
+  factors = irreducibles
+    .sorted_by(polynomial => (polynomial.degree(), numbers_of(polynomial).reversed()))
+    .map(polynomial => Factor { polynomial, multiplicity: 1 + rng.below(4) })
+
+  leading = field.element(1 + rng.below(field.size() - 1))
+  expect plain.multiplied_out(leading, factors).factors() == (leading, factors)
+}
+
+test "minimal polynomials are found again in their product" (seed: Int) {
+  var rng = random.new(seed)
+  top = drawn_field(edit rng)
+  degrees = List.filled_by(top.degree(), i => i + 1).filter(d => top.degree() % d == 0)
+  field = Field.new(top.prime(), try rng.choice(degrees))
+  map = Embedding.new(field, top)
+  var irreducibles = List<FieldPolynomial>()
+  for _ in 0..rng.below(5) {
+    coefficients = map.minimal_polynomial(drawn_element(top, edit rng))
+    _ = irreducibles.push_unique(FieldPolynomial.new(field, coefficients))
+  }
+
+  expect_found_again(field, irreducibles, edit rng)
+}
+
+// x^d - g can't be factored if g generates the field and the prime d divides the generator's order.
+// Nor can (x + c)^d - g.
+test "factors are told apart when the field's size to their degree is beyond an Int" {
+  (prime, degree, d) =
+    each((4_294_967_291, 1, 2), (4_294_967_291, 1, 5), (65_521, 2, 3), (3, 20, 2), (2, 32, 3))
+  field = Field.new(prime, degree)
+  irreducibles = List.filled_by(3, c => {
+    FieldPolynomial.from_roots(field, List.filled(d, field.element(c)))
+      .minus(FieldPolynomial.new(field, [field.generator()]))
+  })
+
+  var rng = random.new(1)
+  expect_found_again(field, irreducibles, edit rng)
+}
+
+test "factors of a high degree are told apart over a small field" {
+  // Two irreducible trinomials over GF(2), and over GF(3) x^40 + x + 2 and its reverse.
+  (prime, degree, left, right) =
+    each((2, 127, (1, 1, 1), (7, 1, 1)), (3, 40, (1, 1, 2), (39, 2, 2)))
+  field = Field.new(prime)
+  irreducibles = [left, right].map(((power, coefficient, constant)) => {
+    var numbers = [constant] + List.filled(degree - 1, 0) + [1]
+    numbers[power] = coefficient
+    over(field, numbers)
+  })
+
+  var rng = random.new(1)
+  expect_found_again(field, irreducibles, edit rng)
+}
+
+test "linear factors are found again in each kind of field" {
+  field = field_of_any_size()
+  var rng = random.new(field.size()), irreducibles: List<FieldPolynomial> = [over(field, [0, 1])]
+  for _ in 0..4 {
+    _ = irreducibles.push_unique(over(field, [rng.below(field.size()), 1]))
+  }
+
+  expect_found_again(field, irreducibles, edit rng)
+}
