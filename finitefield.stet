@@ -17,6 +17,7 @@ pub type Elements = field.Elements
 pub type Embedding = embedding.Embedding
 pub type Polynomial = polynomial.Polynomial
 pub type FieldPolynomial = field_polynomial.FieldPolynomial
+pub type Root = field_polynomial.Root
 pub type Factor = field_polynomial.Factor
 
 // The ways that a call can fail.

@@ -164,6 +164,18 @@ ZeroPolynomial is Shown {
   fn text(self) -> Text { "the zero polynomial has no list of roots or factors" }
 }
 
+pub data Root { element: Element, multiplicity: Int }
+
+// The roots in the polynomial's own field, each once, in the order of their numbers.
+pub fn FieldPolynomial.roots(self) -> List<Root> fails ZeroPolynomial {
+  if @is_zero() { fail ZeroPolynomial {} }
+  roots = factors_up_to(@ring(), @monic().values, 1).map(((linear, multiplicity)) => {
+    Root { element: Element.of(@field, linear[0]).negated(), multiplicity }
+  })
+
+  roots.sorted_by(root => root.element.number())
+}
+
 pub data Factor { polynomial: FieldPolynomial, multiplicity: Int }
 
 // Returns the leading coefficient and the distinct monic irreducible factors. Those come in order
