@@ -5,9 +5,11 @@ import ./digits { to_digits }
 import ./element { DifferentFields, Element }
 import ./factoring { one_factor }
 import ./field { Field }
+import ./field_polynomial { FieldPolynomial }
 import ./polynomial_ring { PolynomialRing }
 
-// A map that keeps sums and products. It's the only way for an element to change fields.
+// A map that keeps sums and products. It's the only way for an element or a polynomial to change
+// fields.
 pub type Embedding {
   pub readonly source: Field,
   pub readonly target: Field,
@@ -122,6 +124,20 @@ pub fn Embedding.preimage(self, element: Element) -> Element? fails DifferentFie
 fn Embedding.origin_of(self, value: u32) -> u32? {
   (origin, rest) = @eliminate(value)
   if rest == 0 { origin } else { none }
+}
+
+// Carries a polynomial over the source to the target, coefficient by coefficient.
+pub fn Embedding.apply_to_polynomial(self, polynomial: FieldPolynomial) -> FieldPolynomial
+    fails DifferentFields {
+  FieldPolynomial.of(@target, polynomial.values_in(@source).map(value => @image_of(value)))
+}
+
+// Undoes `apply_to_polynomial`. Returns none if any coefficient is outside the subfield.
+pub fn Embedding.preimage_of_polynomial(self, polynomial: FieldPolynomial) -> FieldPolynomial?
+    fails DifferentFields {
+  var origins = List<u32>()
+  for value in polynomial.values_in(@target) { origins.push(try @origin_of(value)) }
+  FieldPolynomial.of(@source, origins)
 }
 
 // The monic polynomial over the source of the lowest degree that has this element of the target as
