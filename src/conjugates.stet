@@ -20,5 +20,5 @@ internal fn conjugates(field: Arithmetic, a: u32, subfield_size: Int) -> List<u3
 // Returns the monic polynomial of the lowest degree that has `a` as a root, and whose coefficients
 // are in the subfield of this size. They're numbered as the larger field numbers them.
 internal fn minimal_polynomial(field: Arithmetic, a: u32, subfield_size: Int) -> List<u32> {
-  PolynomialRing { field: field.ring }.from_roots(conjugates(field, a, subfield_size))
+  PolynomialRing.new(field.ring).from_roots(conjugates(field, a, subfield_size))
 }

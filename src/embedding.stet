@@ -88,7 +88,7 @@ fn Embedding.eliminate(self, value: u32) -> (u32, u32) {
 fn smallest_root_of_modulus(source: Field, target: Field) -> u32 {
   // The coefficients are constants, which have the same numbers in both fields.
   modulus = source.modulus().coefficients.map(coefficient => u32(coefficient))
-  linear_factor = one_factor(PolynomialRing { field: target.arithmetic.ring }, modulus, 1)
+  linear_factor = one_factor(PolynomialRing.new(target.arithmetic.ring), modulus, 1)
   root = target.arithmetic.negate(linear_factor[0])
   conjugates(target.arithmetic, root, target.prime()).min()
     else panic("a root is its own conjugate")

@@ -2,7 +2,7 @@ import ../tests/plain
 import ./ring { Ring }
 
 fn factor_of(prime: Int, monic: [Int]) -> List<Int>? {
-  ring = PolynomialRing { field: Ring.new(prime, 1, 0) }
+  ring = PolynomialRing.new(Ring.new(prime, 1, 0))
   factor = try smallest_factor(ring, monic.map(coefficient => u32(coefficient)))
   factor.map(coefficient => Int(coefficient))
 }

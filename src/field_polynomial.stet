@@ -24,7 +24,7 @@ internal fn FieldPolynomial.values_in(self, expected: Field) -> [u32] fails Diff
   @values
 }
 
-fn ring_over(field: Field) -> PolynomialRing { PolynomialRing { field: field.arithmetic.ring } }
+fn ring_over(field: Field) -> PolynomialRing { PolynomialRing.with_tables(field.arithmetic) }
 
 fn FieldPolynomial.ring(self) -> PolynomialRing { ring_over(@field) }
 

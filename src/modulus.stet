@@ -86,7 +86,7 @@ internal fn checked_ring(prime: Modulus, degree: Int, modulus: Polynomial) -> Ri
   if given.size - 1 != degree { fail :wrong_degree(degree, Polynomial.from_residues(given)) }
 
   // A constant multiple of a polynomial defines the same field.
-  polynomials = PolynomialRing { field: Ring.new(prime, 1, 0) }
+  polynomials = PolynomialRing.new(Ring.new(prime, 1, 0))
   monic = polynomials.monic(given)
   if smallest_factor(polynomials, monic) is some(factor) {
     fail :reducible(Factorization {

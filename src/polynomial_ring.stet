@@ -3,9 +3,38 @@
 // A polynomial is a list that starts with the constant term and never ends in 0, so the zero
 // polynomial is empty.
 
+import ./arithmetic { Arithmetic }
 import ./ring { Ring }
 
-internal data PolynomialRing { field: Ring }
+internal type PolynomialRing {
+  internal readonly field: Ring,
+  arithmetic: Frozen<Arithmetic>?,  // The same field with its tables, if it has been built.
+}
+
+internal fn PolynomialRing.new(field: Ring) -> PolynomialRing {
+  PolynomialRing { field, arithmetic: none }
+}
+
+internal fn PolynomialRing.with_tables(arithmetic: Frozen<Arithmetic>) -> PolynomialRing {
+  PolynomialRing { field: arithmetic.ring, arithmetic }
+}
+
+// These four work on single coefficients.
+inline fn PolynomialRing.sum(self, a: u32, b: u32) -> u32 {
+  if @arithmetic is some(arithmetic) { arithmetic.add(a, b) } else { @field.add(a, b) }
+}
+
+inline fn PolynomialRing.negation(self, a: u32) -> u32 {
+  if @arithmetic is some(arithmetic) { arithmetic.negate(a) } else { @field.negate(a) }
+}
+
+inline fn PolynomialRing.product(self, a: u32, b: u32) -> u32 {
+  if @arithmetic is some(arithmetic) { arithmetic.multiply(a, b) } else { @field.multiply(a, b) }
+}
+
+inline fn PolynomialRing.inverse(self, a: u32) -> u32 {
+  if @arithmetic is some(arithmetic) { arithmetic.inverse(a) } else { @field.inverse(a) }
+}
 
 internal fn without_leading_zeros(take polynomial: List<u32>) -> List<u32> {
   claim result.size <= polynomial.size and result.last() != 0
@@ -18,23 +47,21 @@ internal fn without_leading_zeros(take polynomial: List<u32>) -> List<u32> {
 internal fn PolynomialRing.add(self, a: [u32], b: [u32]) -> List<u32> {
   var sum = copy a
   sum.grow_to(max(a.size, b.size), 0)
-  for power, coefficient in b { sum[power] = @field.add(sum[power], coefficient) }
+  for power, coefficient in b { sum[power] = @sum(sum[power], coefficient) }
   without_leading_zeros(sum)
 }
 
 internal fn PolynomialRing.subtract(self, a: [u32], b: [u32]) -> List<u32> {
-  @add(a, b.map(coefficient => @field.negate(coefficient)))
+  @add(a, b.map(coefficient => @negation(coefficient)))
 }
 
 internal fn PolynomialRing.scale(self, polynomial: [u32], scale: u32) -> List<u32> {
-  without_leading_zeros(polynomial.map(coefficient => @field.multiply(coefficient, scale)))
+  without_leading_zeros(polynomial.map(coefficient => @product(coefficient, scale)))
 }
 
 internal fn PolynomialRing.value(self, polynomial: [u32], x: u32) -> u32 {
   var value: u32 = 0
-  for coefficient in reverse polynomial {
-    value = @field.add(coefficient, @field.multiply(value, x))
-  }
+  for coefficient in reverse polynomial { value = @sum(coefficient, @product(value, x)) }
 
   value
 }
@@ -42,7 +69,7 @@ internal fn PolynomialRing.value(self, polynomial: [u32], x: u32) -> u32 {
 internal fn PolynomialRing.derivative(self, polynomial: [u32]) -> List<u32> {
   if polynomial.is_empty() { return [] }
   without_leading_zeros(List.filled_by(polynomial.size - 1, power => {
-    @field.multiply(polynomial[power + 1], u32((power + 1) % @field.prime))
+    @product(polynomial[power + 1], u32((power + 1) % @field.prime))
   }))
 }
 
@@ -60,7 +87,7 @@ internal fn PolynomialRing.divide(self, a: [u32], monic_divisor: [u32]) -> (List
   var rest = copy a, quotient = List.filled(max(a.size - degree, 0), u32(0))
   for power in reverse 0..quotient.size {
     quotient[power] = rest[power + degree]
-    @add_multiple(edit rest[power..], monic_divisor, @field.negate(quotient[power]))
+    @add_multiple(edit rest[power..], monic_divisor, @negation(quotient[power]))
   }
 
   (quotient, without_leading_zeros(rest))
@@ -70,15 +97,23 @@ internal fn PolynomialRing.divide(self, a: [u32], monic_divisor: [u32]) -> (List
 internal fn PolynomialRing.divide_by_any(self, a: [u32], divisor: [u32]) -> (List<u32>, List<u32>) {
   require not divisor.is_empty()
 
-  scale = @field.inverse(divisor[divisor.size - 1])
+  scale = @inverse(divisor[divisor.size - 1])
   (quotient, remainder) = @divide(a, @scale(divisor, scale))
   (@scale(quotient, scale), remainder)
 }
 
 fn PolynomialRing.add_multiple(self, edit sum: [u32], polynomial: [u32], scale: u32) {
   if scale == 0 { return }
-  for power, coefficient in polynomial {
-    sum[power] = @field.add(sum[power], @field.multiply(coefficient, scale))
+
+  // Nearly all the time goes here, so the choice is made outside the loop.
+  if @arithmetic is some(arithmetic) {
+    for power, coefficient in polynomial {
+      sum[power] = arithmetic.add(sum[power], arithmetic.multiply(coefficient, scale))
+    }
+  } else {
+    for power, coefficient in polynomial {
+      sum[power] = @field.add(sum[power], @field.multiply(coefficient, scale))
+    }
   }
 }
 
@@ -95,8 +130,8 @@ internal fn PolynomialRing.monic(self, polynomial: [u32]) -> List<u32> {
     }
   }
 
-  scale = @field.inverse(polynomial[polynomial.size - 1])
-  polynomial.map(coefficient => @field.multiply(coefficient, scale))
+  scale = @inverse(polynomial[polynomial.size - 1])
+  polynomial.map(coefficient => @product(coefficient, scale))
 }
 
 // The greatest common divisor, which is monic.
@@ -124,7 +159,7 @@ internal fn PolynomialRing.inverse_mod(self, a: [u32], modulus: [u32]) -> List<u
     (weight, next_weight) = (next_weight, @subtract(weight, @multiply(quotient, next_weight)))
   }
 
-  if remainder.size == 1 { @scale(weight, @field.inverse(remainder[0])) } else { none }
+  if remainder.size == 1 { @scale(weight, @inverse(remainder[0])) } else { none }
 }
 
 internal fn PolynomialRing.power_mod(
@@ -147,7 +182,7 @@ internal fn PolynomialRing.power_mod(
 // The monic polynomial that has just these roots.
 internal fn PolynomialRing.from_roots(self, roots: [u32]) -> List<u32> {
   var product: List<u32> = [1]
-  for root in roots { product = @multiply([@field.negate(root), 1], product) }
+  for root in roots { product = @multiply([@negation(root), 1], product) }
   product
 }
 
@@ -156,10 +191,10 @@ internal fn PolynomialRing.from_roots(self, roots: [u32]) -> List<u32> {
 internal fn PolynomialRing.interpolate(self, xs: [u32], ys: [u32]) -> List<u32> {
   var polynomial = List<u32>(), vanishing: List<u32> = [1]
   for at, x in xs {
-    miss = @field.add(ys[at], @field.negate(@value(polynomial, x)))
-    scale = @field.multiply(miss, @field.inverse(@value(vanishing, x)))
+    miss = @sum(ys[at], @negation(@value(polynomial, x)))
+    scale = @product(miss, @inverse(@value(vanishing, x)))
     polynomial = @add(polynomial, @scale(vanishing, scale))
-    vanishing = @multiply([@field.negate(x), 1], vanishing)
+    vanishing = @multiply([@negation(x), 1], vanishing)
   }
 
   polynomial
