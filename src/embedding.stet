@@ -129,12 +129,18 @@ fn Embedding.origin_of(self, value: u32) -> u32? {
 // Carries a polynomial over the source to the target, coefficient by coefficient.
 pub fn Embedding.apply_to_polynomial(self, polynomial: FieldPolynomial) -> FieldPolynomial
     fails DifferentFields {
+  claim fails == (polynomial.field != @source)
+  claim if succeeds { result.field == @target }
+
   FieldPolynomial.of(@target, polynomial.values_in(@source).map(value => @image_of(value)))
 }
 
 // Undoes `apply_to_polynomial`. Returns none if any coefficient is outside the subfield.
 pub fn Embedding.preimage_of_polynomial(self, polynomial: FieldPolynomial) -> FieldPolynomial?
     fails DifferentFields {
+  claim fails == (polynomial.field != @target)
+  claim if succeeds and result is some(origin) { origin.field == @source }
+
   var origins = List<u32>()
   for value in polynomial.values_in(@target) { origins.push(try @origin_of(value)) }
   FieldPolynomial.of(@source, origins)

@@ -30,6 +30,12 @@ fn FieldPolynomial.ring(self) -> PolynomialRing { ring_over(@field) }
 
 // Returns the elements' bare numbers, as long as they're all from this field.
 fn values_in(field: Field, elements: [Element]) -> List<u32> fails DifferentFields {
+  claim fails == elements.any(element => element.field != field)
+  claim if succeeds {
+    result.size == elements.size
+      and every at, element in elements { result[at] == element.number() }
+  }
+
   var values = List<u32>()
   for element in elements { values.push(element.value_in(field)) }
   values
@@ -38,11 +44,16 @@ fn values_in(field: Field, elements: [Element]) -> List<u32> fails DifferentFiel
 // The constant term comes first, and leading zeros are dropped.
 pub fn FieldPolynomial.new(field: Field, coefficients: [Element]) -> FieldPolynomial
     fails DifferentFields {
+  claim fails == coefficients.any(coefficient => coefficient.field != field)
+  claim if succeeds { result.field == field }
+
   FieldPolynomial.of(field, without_leading_zeros(values_in(field, coefficients)))
 }
 
 // Reads each of the integer coefficients modulo the field's prime, and not as an element's number.
 pub fn FieldPolynomial.from_integers(field: Field, polynomial: Polynomial) -> FieldPolynomial {
+  claim result.field == field
+
   values = polynomial.coefficients.map(n => u32(n.floor_mod(field.prime())))
   FieldPolynomial.of(field, without_leading_zeros(values))
 }
@@ -50,6 +61,9 @@ pub fn FieldPolynomial.from_integers(field: Field, polynomial: Polynomial) -> Fi
 // The monic polynomial that has just these roots, each as many times as it's listed.
 pub fn FieldPolynomial.from_roots(field: Field, roots: [Element]) -> FieldPolynomial
     fails DifferentFields {
+  claim fails == roots.any(root => root.field != field)
+  claim if succeeds { result.field == field }
+
   FieldPolynomial.of(field, ring_over(field).from_roots(values_in(field, roots)))
 }
 
@@ -64,6 +78,21 @@ RepeatedX is Shown {
 // even with the same y.
 pub fn FieldPolynomial.from_points(field: Field, points: [(Element, Element)]) -> FieldPolynomial
     fails DifferentFields | RepeatedX {
+  spec is_mixed = points.any(((x, y)) => x.field != field or y.field != field)
+  claim (fails DifferentFields { .. }) == is_mixed
+  claim succeeds
+    == (not is_mixed and every i in 0..points.size {
+      every j in 0..i { points[i].0 != points[j].0 }
+    })
+
+  claim if fails RepeatedX { x } {
+    any i in 0..points.size {
+      any j in 0..i { points[i].0 == x and points[j].0 == x }
+    }
+  }
+
+  claim if succeeds { result.field == field }
+
   xs = values_in(field, points.map(point => point.0))
   ys = values_in(field, points.map(point => point.1))
   for at, x in xs {
@@ -86,36 +115,57 @@ pub fn FieldPolynomial.is_zero(self) -> Bool { @values.is_empty() }
 // Polynomials over different fields are never equal, even if both are zero.
 FieldPolynomial is Equal
 
+pub proof fn equality_goes_by_field_and_coefficients(a: FieldPolynomial, b: FieldPolynomial) {
+  claim (a == b) == (a.field == b.field and a.coefficients() == b.coefficients())
+}
+
 FieldPolynomial is Shown {
   fn text(self) -> Text { "{Polynomial.from_residues(@values)}" }
 }
 
 pub fn FieldPolynomial.plus(self, other: FieldPolynomial) -> FieldPolynomial fails DifferentFields {
+  claim fails == (@field != other.field)
+  claim if succeeds { result.field == @field }
+
   FieldPolynomial.of(@field, @ring().add(@values, other.values_in(@field)))
 }
 
 pub fn FieldPolynomial.minus(self, other: FieldPolynomial) -> FieldPolynomial
     fails DifferentFields {
+  claim fails == (@field != other.field)
+  claim if succeeds { result.field == @field }
+
   FieldPolynomial.of(@field, @ring().subtract(@values, other.values_in(@field)))
 }
 
 pub fn FieldPolynomial.times(self, other: FieldPolynomial) -> FieldPolynomial
     fails DifferentFields {
+  claim fails == (@field != other.field)
+  claim if succeeds { result.field == @field }
+
   FieldPolynomial.of(@field, @ring().multiply(@values, other.values_in(@field)))
 }
 
 // The product with an element.
 pub fn FieldPolynomial.scaled_by(self, scale: Element) -> FieldPolynomial fails DifferentFields {
+  claim fails == (@field != scale.field)
+  claim if succeeds { result.field == @field }
+
   FieldPolynomial.of(@field, @ring().scale(@values, scale.value_in(@field)))
 }
 
 // The polynomial's value at x.
 pub fn FieldPolynomial.at(self, x: Element) -> Element fails DifferentFields {
+  claim fails == (@field != x.field)
+  claim if succeeds { result.field == @field }
+
   Element.of(@field, @ring().value(@values, x.value_in(@field)))
 }
 
 // The formal derivative. A term whose power is a multiple of the prime adds nothing to it.
 pub fn FieldPolynomial.derivative(self) -> FieldPolynomial {
+  claim result.field == @field
+
   FieldPolynomial.of(@field, @ring().derivative(@values))
 }
 
@@ -124,6 +174,9 @@ pub fn FieldPolynomial.divided_by(
   self,
   other: FieldPolynomial,
 ) -> (FieldPolynomial, FieldPolynomial) fails DifferentFields | DivisionByZero {
+  claim fails == (@field != other.field or other.is_zero())
+  claim if succeeds { result.0.field == @field and result.1.field == @field }
+
   divisor = other.values_in(@field)
   if divisor.is_empty() { fail DivisionByZero {} }
   (quotient, remainder) = @ring().divide_by_any(@values, divisor)
@@ -137,11 +190,17 @@ fn FieldPolynomial.monic(self) -> FieldPolynomial {
 
 // The monic greatest common divisor, or zero if both are zero.
 pub fn FieldPolynomial.gcd(self, other: FieldPolynomial) -> FieldPolynomial fails DifferentFields {
+  claim fails == (@field != other.field)
+  claim if succeeds { result.field == @field }
+
   FieldPolynomial.of(@field, @ring().gcd(@monic().values, other.values_in(@field)))
 }
 
 // The monic least common multiple, or zero if either is zero.
 pub fn FieldPolynomial.lcm(self, other: FieldPolynomial) -> FieldPolynomial fails DifferentFields {
+  claim fails == (@field != other.field)
+  claim if succeeds { result.field == @field }
+
   shared = @gcd(other)
   if shared.is_zero() { return shared }
   (unshared, _) = @ring().divide(@values, shared.values)
@@ -152,6 +211,9 @@ pub fn FieldPolynomial.lcm(self, other: FieldPolynomial) -> FieldPolynomial fail
 // that. Returns none if their greatest common divisor isn't one.
 pub fn FieldPolynomial.inverse_mod(self, modulus: FieldPolynomial) -> FieldPolynomial?
     fails DifferentFields | DivisionByZero {
+  claim fails == (@field != modulus.field or modulus.is_zero())
+  claim if succeeds and result is some(inverse) { inverse.field == @field }
+
   divisor = modulus.values_in(@field)
   if divisor.is_empty() { fail DivisionByZero {} }
   FieldPolynomial.of(@field, try @ring().inverse_mod(@values, divisor))
@@ -168,6 +230,11 @@ pub data Root { element: Element, multiplicity: Int }
 
 // The roots in the polynomial's own field, each once, in the order of their numbers.
 pub fn FieldPolynomial.roots(self) -> List<Root> fails ZeroPolynomial {
+  claim fails == @is_zero()
+  claim if succeeds {
+    every root in result { root.element.field == @field }
+  }
+
   if @is_zero() { fail ZeroPolynomial {} }
   roots = factors_up_to(@ring(), @monic().values, 1).map(((linear, multiplicity)) => {
     Root { element: Element.of(@field, linear[0]).negated(), multiplicity }
@@ -181,6 +248,11 @@ pub data Factor { polynomial: FieldPolynomial, multiplicity: Int }
 // Returns the leading coefficient and the distinct monic irreducible factors. Those come in order
 // of degree, and then of their coefficients' numbers from the highest power down.
 pub fn FieldPolynomial.factors(self) -> (Element, List<Factor>) fails ZeroPolynomial {
+  claim fails == @is_zero()
+  claim if succeeds {
+    result.0.field == @field and every factor in result.1 { factor.polynomial.field == @field }
+  }
+
   if @is_zero() { fail ZeroPolynomial {} }
   leading = Element.of(@field, @values[@degree()])
   factors = factors_up_to(@ring(), @monic().values, @degree()).map(((values, multiplicity)) => {

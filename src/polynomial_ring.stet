@@ -8,8 +8,10 @@ import ./ring { Ring }
 
 internal type PolynomialRing {
   internal readonly field: Ring,
-  arithmetic: Frozen<Arithmetic>?,  // The same field with its tables, if it has been built.
+  // The same field with its tables, if it has been built.
+  internal readonly arithmetic: Frozen<Arithmetic>?,
 }
+  claim if @arithmetic is some(arithmetic) { identical(arithmetic.ring, @field) }
 
 internal fn PolynomialRing.new(field: Ring) -> PolynomialRing {
   PolynomialRing { field, arithmetic: none }
@@ -122,7 +124,7 @@ internal fn PolynomialRing.monic(self, polynomial: [u32]) -> List<u32> {
   require not polynomial.is_empty()
 
   claim result.size == polynomial.size
-  claim if @field.method is :integers {
+  claim if @field.method is :integers and @arithmetic is none {
     every power, coefficient in polynomial {
       result[power] < @field.size
         and Int(result[power]) * polynomial[polynomial.size - 1] % @field.size
