@@ -4,6 +4,7 @@ import ./element { DifferentFields, DivisionByZero, Element }
 import ./factoring { factors_up_to }
 import ./field { Field }
 import ./polynomial { Polynomial }
+import ./polynomial_model { product_term, term, value_from }
 import ./polynomial_ring { PolynomialRing, without_leading_zeros }
 
 // A polynomial knows its field even if it's zero, so it can refuse to combine with one from
@@ -46,6 +47,11 @@ pub fn FieldPolynomial.new(field: Field, coefficients: [Element]) -> FieldPolyno
     fails DifferentFields {
   claim fails == coefficients.any(coefficient => coefficient.field != field)
   claim if succeeds { result.field == field }
+  claim if succeeds {
+    result.degree() < coefficients.size and every power, coefficient in coefficients {
+      term(result.values, power) == coefficient.number()
+    }
+  }
 
   FieldPolynomial.of(field, without_leading_zeros(values_in(field, coefficients)))
 }
@@ -53,6 +59,10 @@ pub fn FieldPolynomial.new(field: Field, coefficients: [Element]) -> FieldPolyno
 // Reads each of the integer coefficients modulo the field's prime, and not as an element's number.
 pub fn FieldPolynomial.from_integers(field: Field, polynomial: Polynomial) -> FieldPolynomial {
   claim result.field == field
+  claim result.degree() <= polynomial.degree()
+  claim every power, n in polynomial.coefficients {
+    term(result.values, power) == n.floor_mod(field.prime())
+  }
 
   values = polynomial.coefficients.map(n => u32(n.floor_mod(field.prime())))
   FieldPolynomial.of(field, without_leading_zeros(values))
@@ -104,6 +114,11 @@ pub fn FieldPolynomial.from_points(field: Field, points: [(Element, Element)]) -
 
 // The constant term comes first, and the last one is never zero.
 pub fn FieldPolynomial.coefficients(self) -> List<Element> {
+  claim result.size == @degree() + 1
+  claim every power, coefficient in result {
+    coefficient.field == @field and coefficient.number() == term(@values, power)
+  }
+
   @values.map(value => Element.of(@field, value))
 }
 
@@ -126,6 +141,12 @@ FieldPolynomial is Shown {
 pub fn FieldPolynomial.plus(self, other: FieldPolynomial) -> FieldPolynomial fails DifferentFields {
   claim fails == (@field != other.field)
   claim if succeeds { result.field == @field }
+  claim if succeeds {
+    every power: Int {
+      term(result.values, power)
+        == @field.model().sum(term(@values, power), term(other.values, power))
+    }
+  }
 
   FieldPolynomial.of(@field, @ring().add(@values, other.values_in(@field)))
 }
@@ -134,6 +155,12 @@ pub fn FieldPolynomial.minus(self, other: FieldPolynomial) -> FieldPolynomial
     fails DifferentFields {
   claim fails == (@field != other.field)
   claim if succeeds { result.field == @field }
+  claim if succeeds {
+    every power: Int {
+      term(result.values, power) == @field.model()
+        .sum(term(@values, power), @field.model().negation(term(other.values, power)))
+    }
+  }
 
   FieldPolynomial.of(@field, @ring().subtract(@values, other.values_in(@field)))
 }
@@ -142,6 +169,11 @@ pub fn FieldPolynomial.times(self, other: FieldPolynomial) -> FieldPolynomial
     fails DifferentFields {
   claim fails == (@field != other.field)
   claim if succeeds { result.field == @field }
+  claim if succeeds {
+    every power: Int {
+      term(result.values, power) == product_term(@field.model(), @values, 0, other.values, power)
+    }
+  }
 
   FieldPolynomial.of(@field, @ring().multiply(@values, other.values_in(@field)))
 }
@@ -150,6 +182,11 @@ pub fn FieldPolynomial.times(self, other: FieldPolynomial) -> FieldPolynomial
 pub fn FieldPolynomial.scaled_by(self, scale: Element) -> FieldPolynomial fails DifferentFields {
   claim fails == (@field != scale.field)
   claim if succeeds { result.field == @field }
+  claim if succeeds {
+    every power: Int {
+      term(result.values, power) == @field.model().product(term(@values, power), scale.number())
+    }
+  }
 
   FieldPolynomial.of(@field, @ring().scale(@values, scale.value_in(@field)))
 }
@@ -158,6 +195,9 @@ pub fn FieldPolynomial.scaled_by(self, scale: Element) -> FieldPolynomial fails 
 pub fn FieldPolynomial.at(self, x: Element) -> Element fails DifferentFields {
   claim fails == (@field != x.field)
   claim if succeeds { result.field == @field }
+  claim if succeeds {
+    result.number() == value_from(@field.model(), @values, 0, x.number())
+  }
 
   Element.of(@field, @ring().value(@values, x.value_in(@field)))
 }
@@ -165,6 +205,12 @@ pub fn FieldPolynomial.at(self, x: Element) -> Element fails DifferentFields {
 // The formal derivative. A term whose power is a multiple of the prime adds nothing to it.
 pub fn FieldPolynomial.derivative(self) -> FieldPolynomial {
   claim result.field == @field
+  claim every power: Int {
+    if power >= 0 {
+      term(result.values, power)
+        == @field.model().product(term(@values, power + 1), (power + 1) % @field.prime())
+    }
+  }
 
   FieldPolynomial.of(@field, @ring().derivative(@values))
 }

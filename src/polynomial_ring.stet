@@ -4,7 +4,15 @@
 // polynomial is empty.
 
 import ./arithmetic { Arithmetic }
+import ./laws {
+  next_power, plus_zero, product_associates, product_commutes, product_distributes, times_minus_one,
+  times_one, times_zero,
+}
+import ./model { Model }
+import ./polynomial_model { is_over, product_term, term, value_from }
 import ./ring { Ring }
+
+part proofs/polynomial_ring
 
 internal type PolynomialRing {
   internal readonly field: Ring,
@@ -21,16 +29,24 @@ internal fn PolynomialRing.with_tables(arithmetic: Frozen<Arithmetic>) -> Polyno
   PolynomialRing { field: arithmetic.ring, arithmetic }
 }
 
+spec fn PolynomialRing.model(self) -> Model { @field.model() }
+
 // These four work on single coefficients.
 inline fn PolynomialRing.sum(self, a: u32, b: u32) -> u32 {
+  claim if a < @field.size and b < @field.size { result == @model().sum(a, b) }
+
   if @arithmetic is some(arithmetic) { arithmetic.add(a, b) } else { @field.add(a, b) }
 }
 
 inline fn PolynomialRing.negation(self, a: u32) -> u32 {
+  claim if a < @field.size { result == @model().negation(a) }
+
   if @arithmetic is some(arithmetic) { arithmetic.negate(a) } else { @field.negate(a) }
 }
 
 inline fn PolynomialRing.product(self, a: u32, b: u32) -> u32 {
+  claim if a < @field.size and b < @field.size { result == @model().product(a, b) }
+
   if @arithmetic is some(arithmetic) { arithmetic.multiply(a, b) } else { @field.multiply(a, b) }
 }
 
@@ -47,6 +63,12 @@ internal fn without_leading_zeros(take polynomial: List<u32>) -> List<u32> {
 }
 
 internal fn PolynomialRing.add(self, a: [u32], b: [u32]) -> List<u32> {
+  spec m = @model()
+  claim if is_over(m, a) and is_over(m, b) {
+    every power: Int { term(result, power) == m.sum(term(a, power), term(b, power)) }
+  }
+
+  proof zero_laws(m)
   var sum = copy a
   sum.grow_to(max(a.size, b.size), 0)
   for power, coefficient in b { sum[power] = @sum(sum[power], coefficient) }
@@ -54,21 +76,60 @@ internal fn PolynomialRing.add(self, a: [u32], b: [u32]) -> List<u32> {
 }
 
 internal fn PolynomialRing.subtract(self, a: [u32], b: [u32]) -> List<u32> {
+  spec m = @model()
+  claim if is_over(m, a) and is_over(m, b) {
+    every power: Int {
+      term(result, power) == m.sum(term(a, power), m.negation(term(b, power)))
+    }
+  }
+
+  proof times_minus_one(m, 0)
+  proof zero_laws(m)
   @add(a, b.map(coefficient => @negation(coefficient)))
 }
 
 internal fn PolynomialRing.scale(self, polynomial: [u32], scale: u32) -> List<u32> {
+  spec m = @model()
+  claim result.size <= polynomial.size
+  claim if is_over(m, polynomial) and m.has(scale) {
+    every power: Int {
+      term(result, power) == m.product(term(polynomial, power), scale)
+    }
+  }
+
+  proof zero_laws(m)
   without_leading_zeros(polynomial.map(coefficient => @product(coefficient, scale)))
 }
 
 internal fn PolynomialRing.value(self, polynomial: [u32], x: u32) -> u32 {
-  var value: u32 = 0
-  for coefficient in reverse polynomial { value = @sum(coefficient, @product(value, x)) }
+  spec m = @model()
+  spec is_valid = is_over(m, polynomial) and m.has(x)
+  claim if is_valid { result == value_from(m, polynomial, 0, x) }
 
+  proof zero_laws(m)
+  var value: u32 = 0
+  for power, coefficient in reverse polynomial {
+    invariant if is_valid {
+      m.has(value) and m.product(value, m.power(x, power)) == value_from(m, polynomial, power, x)
+    }
+
+    proof if is_valid { horner_step(m, polynomial, power, value, x) }
+    value = @sum(coefficient, @product(value, x))
+  }
+
+  proof if is_valid { times_one(m, value) }
   value
 }
 
 internal fn PolynomialRing.derivative(self, polynomial: [u32]) -> List<u32> {
+  spec m = @model()
+  claim every power: Int {
+    if is_over(m, polynomial) and power >= 0 {
+      term(result, power) == m.product(term(polynomial, power + 1), (power + 1) % m.prime)
+    }
+  }
+
+  proof zero_laws(m)
   if polynomial.is_empty() { return [] }
   without_leading_zeros(List.filled_by(polynomial.size - 1, power => {
     @product(polynomial[power + 1], u32((power + 1) % @field.prime))
@@ -76,8 +137,22 @@ internal fn PolynomialRing.derivative(self, polynomial: [u32]) -> List<u32> {
 }
 
 internal fn PolynomialRing.multiply(self, a: [u32], b: [u32]) -> List<u32> {
+  spec m = @model()
+  spec is_valid = is_over(m, a) and is_over(m, b)
+  claim if is_valid {
+    every power: Int { term(result, power) == product_term(m, a, 0, b, power) }
+  }
+
   var product = List.filled(a.size + b.size, u32(0))
-  for power, coefficient in a { @add_multiple(edit product[power..], b, coefficient) }
+  for shift, coefficient in reverse a {
+    invariant product.size == a.size + b.size
+    invariant if is_valid {
+      every power: Int { term(product, power) == product_term(m, a, shift, b, power) }
+    }
+
+    @add_multiple(edit product, shift, b, coefficient)
+  }
+
   without_leading_zeros(product)
 }
 
@@ -89,7 +164,7 @@ internal fn PolynomialRing.divide(self, a: [u32], monic_divisor: [u32]) -> (List
   var rest = copy a, quotient = List.filled(max(a.size - degree, 0), u32(0))
   for power in reverse 0..quotient.size {
     quotient[power] = rest[power + degree]
-    @add_multiple(edit rest[power..], monic_divisor, @negation(quotient[power]))
+    @add_multiple(edit rest, power, monic_divisor, @negation(quotient[power]))
   }
 
   (quotient, without_leading_zeros(rest))
@@ -104,17 +179,34 @@ internal fn PolynomialRing.divide_by_any(self, a: [u32], divisor: [u32]) -> (Lis
   (@scale(quotient, scale), remainder)
 }
 
-fn PolynomialRing.add_multiple(self, edit sum: [u32], polynomial: [u32], scale: u32) {
+// Adds scale * x^shift times the polynomial.
+fn PolynomialRing.add_multiple(self, edit sum: [u32], shift: Size, polynomial: [u32], scale: u32) {
+  require shift + polynomial.size <= sum.size
+
+  spec m = @model()
+  spec is_valid = is_over(m, old sum) and is_over(m, polynomial) and m.has(scale)
+  claim if is_valid {
+    every power: Int {
+      term(sum, power)
+        == m.sum(term(old sum, power), m.product(term(polynomial, power - shift), scale))
+    }
+  }
+
+  proof zero_laws(m)
   if scale == 0 { return }
 
   // Nearly all the time goes here, so the choice is made outside the loop.
   if @arithmetic is some(arithmetic) {
-    for power, coefficient in polynomial {
-      sum[power] = arithmetic.add(sum[power], arithmetic.multiply(coefficient, scale))
+    for at, coefficient in polynomial {
+      invariant if is_valid { has_added(m, old sum, sum, shift, polynomial, at, scale) }
+
+      sum[shift + at] = arithmetic.add(sum[shift + at], arithmetic.multiply(coefficient, scale))
     }
   } else {
-    for power, coefficient in polynomial {
-      sum[power] = @field.add(sum[power], @field.multiply(coefficient, scale))
+    for at, coefficient in polynomial {
+      invariant if is_valid { has_added(m, old sum, sum, shift, polynomial, at, scale) }
+
+      sum[shift + at] = @field.add(sum[shift + at], @field.multiply(coefficient, scale))
     }
   }
 }
