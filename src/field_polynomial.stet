@@ -4,7 +4,7 @@ import ./element { DifferentFields, DivisionByZero, Element }
 import ./factoring { factors_up_to }
 import ./field { Field }
 import ./polynomial { Polynomial }
-import ./polynomial_model { product_term, term, value_from }
+import ./polynomial_model { is_division, product_term, term, value_from }
 import ./polynomial_ring { PolynomialRing, without_leading_zeros }
 
 // A polynomial knows its field even if it's zero, so it can refuse to combine with one from
@@ -222,11 +222,25 @@ pub fn FieldPolynomial.divided_by(
 ) -> (FieldPolynomial, FieldPolynomial) fails DifferentFields | DivisionByZero {
   claim fails == (@field != other.field or other.is_zero())
   claim if succeeds { result.0.field == @field and result.1.field == @field }
+  claim if succeeds {
+    is_division(@field.model(), @values, other.values, result.0.values, result.1.values)
+  }
+
+  claim if succeeds { result.1.degree() < other.degree() }
 
   divisor = other.values_in(@field)
   if divisor.is_empty() { fail DivisionByZero {} }
   (quotient, remainder) = @ring().divide_by_any(@values, divisor)
   (FieldPolynomial.of(@field, quotient), FieldPolynomial.of(@field, remainder))
+}
+
+// The same rule, in terms of the calls alone.
+pub proof fn division_is_exact(dividend: FieldPolynomial, divisor: FieldPolynomial) {
+  claim if dividend.divided_by(divisor) returns (quotient, remainder)
+      and quotient.times(divisor) returns product
+      and product.plus(remainder) returns whole {
+    whole == dividend
+  }
 }
 
 // Divides by the leading coefficient, if there is one.

@@ -39,3 +39,16 @@ internal spec fn value_from(m: Model, a: [u32], lowest: Int, x: Int) -> Int {
   if lowest >= a.size { return 0 }
   m.sum(m.product(term(a, lowest), m.power(x, lowest)), value_from(m, a, lowest + 1, x))
 }
+
+// Whether the quotient times the divisor, plus the remainder, is `a`.
+internal spec fn is_division(
+  m: Model,
+  a: [u32],
+  divisor: [u32],
+  quotient: [u32],
+  remainder: [u32],
+) -> Bool {
+  every power: Int {
+    m.sum(product_term(m, quotient, 0, divisor, power), term(remainder, power)) == term(a, power)
+  }
+}

@@ -5,11 +5,11 @@
 
 import ./arithmetic { Arithmetic }
 import ./laws {
-  next_power, plus_zero, product_associates, product_commutes, product_distributes, times_minus_one,
-  times_one, times_zero,
+  negation_cancels, next_power, sum_associates, sum_commutes, plus_zero, product_associates,
+  product_commutes, product_distributes, times_minus_one, times_one, times_zero,
 }
 import ./model { Model }
-import ./polynomial_model { is_over, product_term, term, value_from }
+import ./polynomial_model { is_division, is_over, product_term, term, value_from }
 import ./ring { Ring }
 
 part proofs/polynomial_ring
@@ -51,6 +51,8 @@ inline fn PolynomialRing.product(self, a: u32, b: u32) -> u32 {
 }
 
 inline fn PolynomialRing.inverse(self, a: u32) -> u32 {
+  claim result < @field.size
+
   if @arithmetic is some(arithmetic) { arithmetic.inverse(a) } else { @field.inverse(a) }
 }
 
@@ -160,11 +162,29 @@ internal fn PolynomialRing.multiply(self, a: [u32], b: [u32]) -> List<u32> {
 internal fn PolynomialRing.divide(self, a: [u32], monic_divisor: [u32]) -> (List<u32>, List<u32>) {
   require monic_divisor.last() == 1
 
+  spec m = @model()
+  spec is_valid = is_over(m, a) and is_over(m, monic_divisor)
+  claim if is_valid {
+    is_over(m, result.0) and is_division(m, a, monic_divisor, result.0, result.1)
+  }
+
+  claim if is_valid { result.1.size < monic_divisor.size }
+
+  proof zero_laws(m)
   degree = monic_divisor.size - 1
   var rest = copy a, quotient = List.filled(max(a.size - degree, 0), u32(0))
   for power in reverse 0..quotient.size {
+    invariant rest.size == a.size and quotient.size == max(a.size - degree, 0)
+    invariant if is_valid {
+      is_divided_down_to(m, a, monic_divisor, quotient, rest, power)
+    }
+
+    spec (old_quotient, old_rest) = (quotient, rest)
     quotient[power] = rest[power + degree]
     @add_multiple(edit rest, power, monic_divisor, @negation(quotient[power]))
+    proof if is_valid {
+      division_step(m, a, monic_divisor, old_quotient, old_rest, quotient, rest, power)
+    }
   }
 
   (quotient, without_leading_zeros(rest))
@@ -174,9 +194,26 @@ internal fn PolynomialRing.divide(self, a: [u32], monic_divisor: [u32]) -> (List
 internal fn PolynomialRing.divide_by_any(self, a: [u32], divisor: [u32]) -> (List<u32>, List<u32>) {
   require not divisor.is_empty()
 
+  spec m = @model()
+  spec is_valid = is_over(m, a) and is_over(m, divisor)
+  claim if is_valid {
+    is_division(m, a, divisor, result.0, result.1) and result.1.size < divisor.size
+  }
+
   scale = @inverse(divisor[divisor.size - 1])
-  (quotient, remainder) = @divide(a, @scale(divisor, scale))
-  (@scale(quotient, scale), remainder)
+  monic_divisor = @scale(divisor, scale)
+  (unscaled, remainder) = @divide(a, monic_divisor)
+  quotient = @scale(unscaled, scale)
+  prove every power: Int {
+    if is_valid {
+      product_term(m, quotient, 0, divisor, power)
+        == product_term(m, unscaled, 0, monic_divisor, power)
+    }
+  } by {
+    scale_moves(m, unscaled, quotient, divisor, monic_divisor, scale, 0, power)
+  }
+
+  (quotient, remainder)
 }
 
 // Adds scale * x^shift times the polynomial.
@@ -185,6 +222,7 @@ fn PolynomialRing.add_multiple(self, edit sum: [u32], shift: Size, polynomial: [
 
   spec m = @model()
   spec is_valid = is_over(m, old sum) and is_over(m, polynomial) and m.has(scale)
+  claim if is_valid { is_over(m, sum) }
   claim if is_valid {
     every power: Int {
       term(sum, power)

@@ -14,6 +14,12 @@ proof fn zero_laws(m: Model) {
   }
 }
 
+proof fn term_is_in_field(m: Model, a: [u32], power: Int) {
+  require is_over(m, a)
+
+  claim m.has(term(a, power))
+}
+
 proof fn horner_step(m: Model, a: [u32], power: Int, higher: Int, x: Int) {
   require is_over(m, a), m.has(higher), m.has(x), 0 <= power < a.size
   require m.product(higher, m.power(x, power + 1)) == value_from(m, a, power + 1, x)
@@ -44,5 +50,154 @@ spec fn has_added(
       } else {
         Int(before[power])
       }
+  }
+}
+
+// Whether long division has found the quotient's terms from x^lowest up.
+spec fn is_divided_down_to(
+  m: Model,
+  a: [u32],
+  divisor: [u32],
+  quotient: [u32],
+  rest: [u32],
+  lowest: Int,
+) -> Bool {
+  is_over(m, quotient)
+    and is_over(m, rest)
+    and (every power in lowest + divisor.size - 1..rest.size { term(rest, power) == 0 })
+    and every power: Int {
+      m.sum(product_term(m, quotient, lowest, divisor, power), term(rest, power)) == term(a, power)
+    }
+}
+
+proof fn division_step(
+  m: Model,
+  a: [u32],
+  divisor: [u32],
+  old_quotient: [u32],
+  old_rest: [u32],
+  quotient: [u32],
+  rest: [u32],
+  lowest: Int,
+) {
+  spec top = lowest + divisor.size - 1
+  spec found = term(quotient, lowest)
+
+  require is_over(m, divisor), is_over(m, rest), divisor.last() == 1, 0 <= lowest < quotient.size
+  require is_divided_down_to(m, a, divisor, old_quotient, old_rest, lowest + 1)
+  require quotient.size == old_quotient.size,
+    rest.size == old_rest.size,
+    found == term(old_rest, top)
+  require every power in 0..quotient.size {
+    power == lowest or quotient[power] == old_quotient[power]
+  }
+
+  require every power: Int {
+    term(rest, power)
+      == m.sum(term(old_rest, power), m.product(term(divisor, power - lowest), m.negation(found)))
+  }
+
+  claim is_divided_down_to(m, a, divisor, quotient, rest, lowest)
+
+  term_is_in_field(m, old_rest, top)
+  prove is_over(m, quotient)
+
+  // The leading term cancels, and the higher ones stay zero.
+  prove every power in top..rest.size { term(rest, power) == 0 } by {
+    if power == top {
+      times_one(m, m.negation(found))
+      product_commutes(m, 1, m.negation(found))
+      negation_cancels(m, found)
+    } else {
+      times_zero(m, m.negation(found))
+      plus_zero(m, 0)
+    }
+  }
+
+  prove every power: Int {
+    m.sum(product_term(m, quotient, lowest, divisor, power), term(rest, power)) == term(a, power)
+  } by {
+    higher = product_term(m, old_quotient, lowest + 1, divisor, power)
+    lower_terms_are_ignored(m, old_quotient, quotient, lowest + 1, divisor, power)
+    term_is_in_field(m, old_rest, power)
+    term_is_in_field(m, divisor, power - lowest)
+    transfer_keeps_the_sum(m, higher, term(old_rest, power), term(divisor, power - lowest), found)
+  }
+}
+
+proof fn lower_terms_are_ignored(
+  m: Model,
+  a: [u32],
+  other: [u32],
+  lowest: Int,
+  b: [u32],
+  power: Int,
+) {
+  require a.size == other.size, lowest >= 0, every at in lowest..a.size { a[at] == other[at] }
+  decreases a.size - lowest
+
+  claim product_term(m, a, lowest, b, power) == product_term(m, other, lowest, b, power)
+
+  if lowest < a.size { lower_terms_are_ignored(m, a, other, lowest + 1, b, power) }
+}
+
+// Moving x * y from one side of a sum to the other changes nothing.
+proof fn transfer_keeps_the_sum(m: Model, left: Int, right: Int, x: Int, y: Int) {
+  require m.has(left), m.has(right), m.has(x), m.has(y)
+
+  spec moved = m.product(x, y)
+  spec negated = m.product(x, m.negation(y))
+  claim m.sum(m.sum(left, moved), m.sum(right, negated)) == m.sum(left, right)
+
+  times_zero(m, x)
+  plus_zero(m, right)
+  negation_cancels(m, y)
+  product_distributes(m, y, m.negation(y), x)
+  product_commutes(m, x, y)
+  product_commutes(m, x, m.negation(y))
+  prove m.sum(moved, negated) == 0
+  sum_commutes(m, right, negated)
+  sum_associates(m, left, moved, m.sum(right, negated))
+  sum_associates(m, moved, negated, right)
+}
+
+spec fn is_scaled(m: Model, a: [u32], scaled: [u32], scale: Int) -> Bool {
+  scaled.size <= a.size
+    and every power in 0..a.size { term(scaled, power) == m.product(term(a, power), scale) }
+}
+
+proof fn scaled_term(m: Model, a: [u32], scaled: [u32], scale: Int, power: Int) {
+  require is_over(m, a), m.has(scale), is_scaled(m, a, scaled, scale)
+
+  claim m.has(term(a, power)) and term(scaled, power) == m.product(term(a, power), scale)
+
+  times_zero(m, scale)
+}
+
+// It makes no difference which side of a product is scaled.
+proof fn scale_moves(
+  m: Model,
+  a: [u32],
+  scaled_a: [u32],
+  b: [u32],
+  scaled_b: [u32],
+  scale: Int,
+  lowest: Int,
+  power: Int,
+) {
+  require is_over(m, a), is_over(m, b), m.has(scale)
+  require is_scaled(m, a, scaled_a, scale), is_scaled(m, b, scaled_b, scale)
+  decreases a.size - lowest
+
+  claim product_term(m, scaled_a, lowest, b, power) == product_term(m, a, lowest, scaled_b, power)
+
+  if lowest < a.size {
+    scaled_term(m, a, scaled_a, scale, lowest)
+    scaled_term(m, b, scaled_b, scale, power - lowest)
+    times_zero(m, term(b, power - lowest))
+    plus_zero(m, 0)
+    scale_moves(m, a, scaled_a, b, scaled_b, scale, lowest + 1, power)
+    product_associates(m, term(b, power - lowest), scale, term(a, lowest))
+    product_commutes(m, scale, term(a, lowest))
   }
 }
