@@ -313,11 +313,26 @@ pub fn FieldPolynomial.factors(self) -> (Element, List<Factor>) fails ZeroPolyno
     result.0.field == @field and every factor in result.1 { factor.polynomial.field == @field }
   }
 
+  claim if succeeds { multiplied_out(result.0, result.1) == self }
+
   if @is_zero() { fail ZeroPolynomial {} }
   leading = Element.of(@field, @values[@degree()])
   factors = factors_up_to(@ring(), @monic().values, @degree()).map(((values, multiplicity)) => {
     Factor { polynomial: FieldPolynomial.of(@field, values), multiplicity }
   })
 
+  // The search for factors isn't proved, and this costs little beside it.
+  if multiplied_out(leading, factors) != self { panic("the factors multiply back") }
   (leading, factors)
+}
+
+fn multiplied_out(leading: Element, factors: [Factor]) -> FieldPolynomial {
+  var product = FieldPolynomial.of(leading.field, [u32(leading.number())])
+  for factor in factors {
+    for _ in 0..factor.multiplicity {
+      product = factor.polynomial.times(product) catch _ { panic("the factors share a field") }
+    }
+  }
+
+  product
 }
