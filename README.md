@@ -1,5 +1,5 @@
 # finitefield
-Arithmetic in finite fields of up to 2^32 elements, for error-correcting codes and experiment designs. Name a prime and a degree, and optionally the polynomial that products are reduced by. The package checks or finds that polynomial, finds a generator, and builds lookup tables if the field has at most 65,536 elements.
+Arithmetic in finite fields of up to 2^32 elements, and on polynomials over them, for error-correcting codes and experiment designs. Name a prime and a degree, and optionally the polynomial that products are reduced by. The package checks or finds that polynomial, finds a generator, and builds lookup tables if the field has at most 65,536 elements.
 
 Add it to a Stet program with `stet add PATH/TO/THIS/FOLDER local/finitefield`, and then:
 
@@ -28,6 +28,34 @@ fn main() {
 }
 ```
 
+This computes a message's Reed-Solomon check bytes, as a QR code does:
+
+```stet
+import codec
+import local/finitefield { Field, FieldPolynomial, Polynomial }
+
+fn check_bytes(field: Field, message: [u8], count: Size) -> List<u8> {
+  roots = List.filled_by(count, i => field.generator().power(i))
+  generator = FieldPolynomial.from_roots(field, roots)
+
+  // The first byte is the highest coefficient, and the check bytes will take the lowest places.
+  coefficients = List.filled(count, field.zero()) + message.reversed().map(b => field.element(b))
+  (_, remainder) = FieldPolynomial.new(field, coefficients).divided_by(generator)
+
+  // A polynomial drops its leading zeros, but the code needs all of its check bytes.
+  var bytes = remainder.coefficients().map(coefficient => u8(coefficient.number()))
+  bytes.grow_to(count, 0)
+  bytes.reversed()
+}
+
+fn main() {
+  field = Field.new(2, 8, Polynomial.from_bits(0x11d))
+  message: List<u8> = [32, 91, 11, 120, 209, 114, 220, 77, 67, 64, 236, 17, 236, 17, 236, 17]
+  Console.print(codec.hex(check_bytes(field, message, 10)))  // c4232777ebd7e7e25d17
+  Console.print(codec.hex(check_bytes(field, [3, 7], 2)))  // 0004
+}
+```
+
 demo/main.stet repairs a damaged message with a Reed-Solomon code, and prints orthogonal Latin squares. Build it with `stet build demo/main.stet -o tmp/demo`.
 
 ## The calls
@@ -53,10 +81,28 @@ An element is a polynomial in x, and its *number* has those coefficients as digi
 | `root(k)?`, `roots(k)` | One kth root, or a list of them all. A k below 1 panics. The list can have k elements, at about 20 bytes each, so limit a k that comes from outside. |
 | `minimal_polynomial()` | Its minimal polynomial over GF(prime). |
 
+| FieldPolynomial | |
+|-|-|
+| `FieldPolynomial.new(field, coefficients)` | Takes elements, starting with the constant term, and drops leading zeros. |
+| `FieldPolynomial.from_integers(field, polynomial)` | Reads a `Polynomial` modulo the prime. So in GF(2^2), x^2 + 2 becomes x^2. |
+| `FieldPolynomial.from_roots(field, roots)` | The monic polynomial that has these roots, which may repeat. |
+| `FieldPolynomial.from_points(field, points)` | The polynomial of the lowest degree through each `(x, y)`. Fails with `RepeatedX`, which has the `x`, if two points share one, even if they agree. |
+| `field`, `coefficients()`, `degree()`, `is_zero()` | Describe the polynomial. Zero has the degree -1. It prints with its coefficients' numbers. |
+| `plus(b)`, `minus(b)`, `times(b)`, `scaled_by(element)` | The last is the product with an element. |
+| `at(element)`, `derivative()` | Its value there, and its formal derivative. |
+| `divided_by(b)` | Returns `(quotient, remainder)`. Fails with `DivisionByZero` if b is zero. |
+| `gcd(b)`, `lcm(b)` | Both are monic, except that the gcd is zero if both polynomials are, and the lcm if either is. |
+| `inverse_mod(modulus)?` | It has a lower degree than the modulus, and is none unless their gcd is one. A zero modulus fails with `DivisionByZero`. |
+| `roots()` | A `Root { element, multiplicity }` for each root in its own field, by number. Zero fails with `ZeroPolynomial`. |
+| `factors()` | Returns the leading coefficient, and a `Factor { polynomial, multiplicity }` for each monic irreducible factor. They go by degree, and then by their coefficients' numbers from the highest power down. Zero fails with `ZeroPolynomial`. |
+
+A `FieldPolynomial` belongs to one field, even if it's zero. A call that's given a polynomial or an element of another fails with `DifferentFields`, and polynomials over different fields are never equal.
+
 | Embedding | |
 |-|-|
 | `Embedding.new(source, target)` | Finds a map from a subfield, or between two fields of one size. Fails with `NotASubfield` if there's none. |
 | `apply(a)`, `preimage(b)?` | Go from the source to the target, and back. |
+| `apply_to_polynomial(p)`, `preimage_of_polynomial(q)?` | The same for each coefficient of a `FieldPolynomial`. Going back gives none if any is outside the subfield. |
 | `minimal_polynomial(b)` | The coefficients of b's minimal polynomial over the source. |
 | `then(next)` | Joins two maps. Use it for a tower of fields, since a map that's found directly may be a different one. |
 
@@ -77,29 +123,37 @@ These are rough times from bench/main.stet. They depend on the operands, so don'
 
 The slowest logs are in GF(5^13), at 10 to 20 ms.
 
+In bench/large_polynomials.stet, factoring x^1023 + 1 over GF(2) takes 0.1 s, finding 200 roots over GF(2^32) takes 0.3 s, and passing through 2,000 points over GF(2^16) takes 0.2 s. There's no limit on degree, so limit one that comes from outside. Products, divisions, roots and points take time that grows as its square, and factoring up to its cube. Factoring a random polynomial takes about 3 s at degree 1,000 over GF(2), and 6 s at degree 200 over GF(2^32). The slowest field is GF(3^20), where 200 roots take 8 s.
+
 ## What's proved, checked and tested
 **Proved,** for every call that returns. That a call doesn't panic, and that it ends, is only tested. Every answer that comes from a table also rests on a check that's made when the table is built.
 - Two fields are equal exactly if their primes and moduli are. A call that combines two elements fails if their fields aren't equal, and so does a map that's given an element of the wrong field.
-- `plus`, `minus`, `negated`, `times`, `power`, `from_integer` and a polynomial's `at` give the answers of polynomial arithmetic modulo the field's prime and `modulus()`, with tables or without. src/model.stet defines that arithmetic. Products are also commutative and associative, and distribute over sums.
+- `plus`, `minus`, `negated`, `times`, `power`, `from_integer` and an integer polynomial's `at` give the answers of polynomial arithmetic modulo the field's prime and `modulus()`, with tables or without. src/model.stet defines that arithmetic. Products are also commutative and associative, and distribute over sums.
 - `inverse` fails just for zero, and otherwise its product with the element is one. A quotient times its divisor is the dividend. In a large extension field these rest on a check, as listed below.
 - A field has the prime, degree and size that were asked for, and that prime really is one. With no modulus, `Field.new` refuses just a non-prime, a degree below 1 or a size above 2^32, and gives a true reason.
 - A supplied polynomial that's accepted becomes the field's modulus, divided by its leading coefficient. If the size is allowed, it gets `:wrong_degree` exactly if its degree modulo the prime isn't the field's. The evidence in a `:reducible` is about that same polynomial and prime.
 - The generator's powers reach every nonzero element, and no two nonzero elements have the product zero. So no field has a modulus that can be factored. That holds because each field's generator is tested as it's searched for, with a panic if there's none. That the search finds one, and finds the first, is only tested.
 - Every nonzero element has a `log`, which is the least exponent that takes the generator to it. `log_base` gives the least exponent for its base, and none only if there isn't one. Both rest on a check.
+- A call on a `FieldPolynomial`, or one that makes or maps one, fails exactly if it mixes fields, has a zero divisor or modulus, repeats an x, or asks for zero's roots or factors. Its answer is over the right field, and a `RepeatedX` has an x that was repeated. Two of them are equal exactly if their fields and coefficients are.
+- `FieldPolynomial.new` and `from_integers` keep the coefficients that they're given. Sums, differences, products, `scaled_by`, `at` and `derivative` give the textbook answers, with src/polynomial_model.stet defining products and values.
+- For polynomials, the quotient times the divisor, plus the remainder, is the dividend, and the remainder's degree is below the divisor's.
 
 **Checked at run time,** with a panic if the package were wrong:
 - When tables are built, each nonzero element appears once among the powers, and has the matching log.
 - In an extension field without tables, each inverse is multiplied back. In any field without tables, the generator is raised to each `log`.
 - What `root` finds, raised to the index, is the element. If it finds none, Euler's criterion confirms that there's none. `square_root` rests on the same checks.
 - A refused polynomial's two factors multiply back to it, and neither is a constant.
+- What `factors` returns multiplies back to the polynomial.
 
-The proved arithmetic makes the checks on inverses, logs and roots.
+The proved arithmetic makes the checks on inverses, logs, roots and `factors`.
 
 **Only tested:** everything else, and in particular:
 - A polynomial that can't be factored is accepted. One that can gets a refusal with a smallest factor. Both are compared with trial division on small polynomials, and tried on large ones whose factors are known.
 - The modulus that the package finds is the first primitive one.
-- `square_root` picks the smaller root, and `roots` lists all the roots and nothing else.
+- `square_root` picks the smaller root, and an element's `roots` lists all the roots and nothing else.
 - `order` and minimal polynomials are right.
-- A map keeps sums and products, sends no two elements to one, and sends x to the smallest root. `preimage` undoes it, and `then` does what its two parts do.
+- A map keeps sums and products, sends no two elements to one, and sends x to the smallest root. `preimage` undoes it, and `then` does what its two parts do. The maps of polynomials do the same to each coefficient.
+- What `factors` returns can't be factored further, and is monic, distinct and in order. That, a polynomial's `roots`, `gcd`, `lcm` and `inverse_mod` are compared with a search on all the small polynomials over some small fields, and tried in fields that are drawn at random.
+- `from_roots` and `from_points` give the right polynomial.
 
 Roots, logs, orders, minimal polynomials and maps are tried on every element of some small fields, and on samples from the largest, under moduli that are primitive and ones that aren't. Roots, orders and maps are also tried in fields that are drawn at random. A script builds all 6,948 sizes of field that have degree 2 or more, and tries an element of each.

@@ -13,3 +13,13 @@ stet add "$package" local/finitefield
 for file in $(cd "$package" && ls src/*.stet src/*/*.stet); do
   test -f "deps/local.finitefield/$file" || { echo "an importer doesn't get $file"; exit 1; }
 done
+
+# Each of README.md's examples prints what the comments on its `Console.print` lines say.
+for example in 1 2; do
+  awk -v wanted="$example" '/^```/ { inside = /stet/ && ++seen == wanted; next } inside' \
+    "$package/README.md" > src/main.stet
+  sed -n 's|.*Console\.print.*  // ||p' src/main.stet > "$folder/expected"
+  test -s "$folder/expected"
+  stet run > "$folder/printed"
+  diff "$folder/expected" "$folder/printed"
+done
