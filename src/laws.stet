@@ -255,19 +255,10 @@ internal proof fn sum_associates(m: Model, a: Int, b: Int, c: Int) {
   claim left == right
 
   prove every place in 0..m.degree { m.agree(m.at(left, place), m.at(right, place)) } by {
-    (x, y, z) = (m.at(a, place), m.at(b, place), m.at(c, place))
-    first_two = m.at(m.sum(a, b), place)
-    last_two = m.at(m.sum(b, c), place)
     sum_at(m, a, b, place)
     sum_at(m, m.sum(a, b), c, place)
-    agree_by_sum(m, first_two, x + y, 1, z, z)
-    agree_through(m, m.at(left, place), first_two + z, x + y + z)
-
     sum_at(m, b, c, place)
     sum_at(m, a, m.sum(b, c), place)
-    agree_by_sum(m, x, x, 1, last_two, y + z)
-    agree_through(m, m.at(right, place), x + last_two, x + y + z)
-    agree_through(m, m.at(left, place), x + y + z, m.at(right, place))
   }
 
   same_polynomial(m, left, right)
@@ -278,16 +269,10 @@ internal proof fn negation_cancels(m: Model, a: Int) {
   claim both == 0
 
   prove every place in 0..m.degree { m.agree(m.at(both, place), m.at(0, place)) } by {
-    own = m.at(a, place)
-    negated = m.at(m.negation(a), place)
     sum_at(m, a, m.negation(a), place)
     negation_at(m, a, place)
-    agree_by_sum(m, own, own, 1, negated, -own)
-    agree_through(m, m.at(both, place), own + negated, 0)
-    constant_at(m, 0, place)
   }
 
-  constant_at(m, 0, 0)
   same_polynomial(m, both, 0)
 }
 

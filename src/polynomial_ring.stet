@@ -5,8 +5,8 @@
 
 import ./arithmetic { Arithmetic }
 import ./laws {
-  negation_cancels, next_power, sum_associates, sum_commutes, plus_zero, product_associates,
-  product_commutes, product_distributes, times_minus_one, times_one, times_zero,
+  negation_cancels, sum_associates, sum_commutes, plus_zero, product_associates, product_commutes,
+  product_distributes, times_minus_one, times_one, times_zero,
 }
 import ./model { Model }
 import ./polynomial_model { is_division, is_over, product_term, term, value_from }
@@ -147,7 +147,6 @@ internal fn PolynomialRing.multiply(self, a: [u32], b: [u32]) -> List<u32> {
 
   var product = List.filled(a.size + b.size, u32(0))
   for shift, coefficient in reverse a {
-    invariant product.size == a.size + b.size
     invariant if is_valid {
       every power: Int { term(product, power) == product_term(m, a, shift, b, power) }
     }
@@ -174,7 +173,6 @@ internal fn PolynomialRing.divide(self, a: [u32], monic_divisor: [u32]) -> (List
   degree = monic_divisor.size - 1
   var rest = copy a, quotient = List.filled(max(a.size - degree, 0), u32(0))
   for power in reverse 0..quotient.size {
-    invariant rest.size == a.size and quotient.size == max(a.size - degree, 0)
     invariant if is_valid {
       is_divided_down_to(m, a, monic_divisor, quotient, rest, power)
     }

@@ -14,12 +14,6 @@ proof fn zero_laws(m: Model) {
   }
 }
 
-proof fn term_is_in_field(m: Model, a: [u32], power: Int) {
-  require is_over(m, a)
-
-  claim m.has(term(a, power))
-}
-
 proof fn horner_step(m: Model, a: [u32], power: Int, higher: Int, x: Int) {
   require is_over(m, a), m.has(higher), m.has(x), 0 <= power < a.size
   require m.product(higher, m.power(x, power + 1)) == value_from(m, a, power + 1, x)
@@ -30,7 +24,6 @@ proof fn horner_step(m: Model, a: [u32], power: Int, higher: Int, x: Int) {
   product_distributes(m, a[power], m.product(higher, x), m.power(x, power))
   product_associates(m, higher, x, m.power(x, power))
   product_commutes(m, x, m.power(x, power))
-  next_power(m, x, power)
 }
 
 // Whether `add_multiple` has added just this many of the polynomial's terms.
@@ -99,9 +92,6 @@ proof fn division_step(
 
   claim is_divided_down_to(m, a, divisor, quotient, rest, lowest)
 
-  term_is_in_field(m, old_rest, top)
-  prove is_over(m, quotient)
-
   // The leading term cancels, and the higher ones stay zero.
   prove every power in top..rest.size { term(rest, power) == 0 } by {
     if power == top {
@@ -109,7 +99,6 @@ proof fn division_step(
       product_commutes(m, 1, m.negation(found))
       negation_cancels(m, found)
     } else {
-      times_zero(m, m.negation(found))
       plus_zero(m, 0)
     }
   }
@@ -119,8 +108,6 @@ proof fn division_step(
   } by {
     higher = product_term(m, old_quotient, lowest + 1, divisor, power)
     lower_terms_are_ignored(m, old_quotient, quotient, lowest + 1, divisor, power)
-    term_is_in_field(m, old_rest, power)
-    term_is_in_field(m, divisor, power - lowest)
     transfer_keeps_the_sum(m, higher, term(old_rest, power), term(divisor, power - lowest), found)
   }
 }
@@ -154,10 +141,7 @@ proof fn transfer_keeps_the_sum(m: Model, left: Int, right: Int, x: Int, y: Int)
   negation_cancels(m, y)
   product_distributes(m, y, m.negation(y), x)
   product_commutes(m, x, y)
-  product_commutes(m, x, m.negation(y))
-  prove m.sum(moved, negated) == 0
   sum_commutes(m, right, negated)
-  sum_associates(m, left, moved, m.sum(right, negated))
   sum_associates(m, moved, negated, right)
 }
 
@@ -193,7 +177,6 @@ proof fn scale_moves(
 
   if lowest < a.size {
     scaled_term(m, a, scaled_a, scale, lowest)
-    scaled_term(m, b, scaled_b, scale, power - lowest)
     times_zero(m, term(b, power - lowest))
     plus_zero(m, 0)
     scale_moves(m, a, scaled_a, b, scaled_b, scale, lowest + 1, power)
