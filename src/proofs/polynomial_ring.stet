@@ -77,6 +77,7 @@ proof fn division_step(
   spec found = term(quotient, lowest)
 
   require is_over(m, divisor), is_over(m, rest), divisor.last() == 1, 0 <= lowest < quotient.size
+  require top < rest.size <= Int.max_value()
   require is_divided_down_to(m, a, divisor, old_quotient, old_rest, lowest + 1)
   require quotient.size == old_quotient.size,
     rest.size == old_rest.size,
