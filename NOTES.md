@@ -1,7 +1,9 @@
 # Notes
 
 ## Open questions about the spec
-None.
+- What should happen if the chosen generator is an element whose powers don't reach every nonzero
+  one, such as 0, 1 or 2 in GF(7)? The ticket only refuses a number that no element has. Accepting
+  such an element would break rule 4, so it's refused too, with its number.
 
 ## Rules that must always hold
 1. Every nonzero element times its inverse is exactly one, and zero has no inverse.
@@ -9,7 +11,8 @@ None.
    be factored is accepted.
 3. Polynomials and elements of different fields never combine without an explicit map between them,
    even when one is zero.
-4. The generator's powers reach every nonzero element, and a logarithm undoes a power.
+4. The generator's powers reach every nonzero element, whoever chose it, and a logarithm undoes a
+   power.
 5. A root, raised to its index, gives the element back. If a root exists, it's found.
 6. A map from a subfield keeps sums and products, and never sends two elements to one.
 7. Lookup tables change how fast an answer comes, and never the answer.
@@ -17,6 +20,7 @@ None.
    the remainder's degree is below the divisor's.
 9. A polynomial's factors, with their multiplicities and its leading coefficient, multiply back to
    exactly the polynomial, and none can be factored further.
+10. Choosing a generator changes no element's number, sum or product, nor the defining polynomial.
 
 ## Other rules
 - A supplied polynomial is divided by its leading coefficient, so `modulus()` is always monic. It
@@ -26,6 +30,12 @@ None.
 - "The first primitive polynomial" goes by the number that its coefficients make in base prime. For
   a prime field it's x - g instead, where g is the least primitive root.
 - Prime fields with different polynomials of degree 1 are different fields, as in any other degree.
+- Fields that differ only in their generators are different fields, and the map between them keeps
+  every element's number. Choosing the generator that the package would pick is the same as not
+  choosing.
+- A bad size or polynomial is reported ahead of a bad generator.
+- A field prints " with generator N" only if N isn't the one that the package would pick.
+- Where an element has several kth roots, the one that `root(k)` returns can depend on the generator.
 - Elements or polynomials of different fields are never equal, and comparing them isn't a failure.
 - Zero to the power 0 is one. So to base zero, the log of one is 0 and the log of zero is 1.
 - `Embedding.new` sends x to the root of the source's modulus that has the smallest number, so a
