@@ -41,7 +41,8 @@ internal fn Arithmetic.add(self, a: u32, b: u32) -> u32 {
   }
 }
 
-internal fn Arithmetic.negate(self, a: u32) -> u32 {
+// Without `inline`, each difference of elements makes a call here, which slows bench/encoder.stet.
+internal inline fn Arithmetic.negate(self, a: u32) -> u32 {
   claim if a < @ring.size { result == @model().negation(a) }
 
   if @ring.method is :odd(_) and @tables is some(tables) {
