@@ -23,9 +23,11 @@ internal type Arithmetic {
 // The answers are claimed in terms of this, which doesn't depend on whether there are tables.
 internal spec fn Arithmetic.model(self) -> Model { @ring.model() }
 
-// The ring has to be a field.
-internal fn Arithmetic.new(ring: Ring) -> Arithmetic {
-  generator = first_generator(ring)
+// The ring has to be a field. Unless a generator is chosen, it gets its first.
+internal fn Arithmetic.new(ring: Ring, chosen: u32? = none) -> Arithmetic {
+  proved require if chosen is some(given) { generates(ring.model(), given) }
+
+  generator = chosen else first_generator(ring)
   tables = if ring.size <= max_table_size { Tables.new(ring, generator) } else { none }
   Arithmetic { ring, generator, period_factors: prime_factors(ring.size - 1), tables }
 }

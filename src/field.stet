@@ -4,11 +4,12 @@ import ./arithmetic { Arithmetic }
 import ./digits { digits_decide, to_digits }
 import ./element { Element }
 import ./generators { powers_reach }
-import ./integers { is_prime, max_size }
+import ./integers { is_prime, max_size, prime_factors }
 import ./model { Model }
 import ./modulus { Factorization, checked_ring, has_degree, is_multiple }
 import ./polynomial { Polynomial }
-import ./primitive { primitive_ring }
+import ./primitive { is_primitive, primitive_ring }
+import ./ring { Ring }
 
 // The field GF(prime^degree). It never changes, and copying it is cheap.
 pub type Field { internal readonly arithmetic: Frozen<Arithmetic> }
@@ -20,6 +21,8 @@ pub type FieldError =
   | too_large
   | wrong_degree(Int, Polynomial)  // The field's degree, and the modulus reduced by the prime.
   | reducible(Factorization)
+  | generator_out_of_range(Int)  // No element has this number.
+  | not_a_generator(Int)         // This element's powers miss some nonzero one.
 
 FieldError is Shown {
   fn text(self) -> Text {
@@ -29,6 +32,8 @@ FieldError is Shown {
       :too_large => "a field can have at most 2^32 elements"
       :wrong_degree(degree, modulus) => "the modulus should have degree {degree}, but is {modulus}"
       :reducible(evidence) => "the modulus can be factored: {evidence}"
+      :generator_out_of_range(n) => "{n} can't be the generator, since no element has that number"
+      :not_a_generator(n) => "{n} can't be the generator, since its powers miss a nonzero element"
     }
   }
 }
@@ -36,19 +41,29 @@ FieldError is Shown {
 // Builds the field that has prime^degree elements, whose products are reduced by the modulus.
 //
 // The modulus can be any polynomial of that degree that can't be factored. If it's left out, the
-// field gets the first one that has its generator as a root, and always the same one.
-pub fn Field.new(prime: Int, degree: Int = 1, modulus: Polynomial? = none) -> Field
-    fails FieldError {
+// field gets the first primitive one, and always the same one.
+//
+// The generator is the number of any element whose powers reach every nonzero one. If it's left
+// out, the field gets the smallest. It has no say in the modulus.
+pub fn Field.new(
+  prime: Int,
+  degree: Int = 1,
+  modulus: Polynomial? = none,
+  generator: Int? = none,
+) -> Field fails FieldError {
   claim if succeeds {
     is_prime(prime) and result.prime() == prime and result.degree() == degree
   }
 
-  // Each refusal gives a true reason, and only a supplied modulus can spoil a good size.
+  // Each refusal gives a true reason, and only a supplied modulus or generator can spoil a good
+  // size.
   spec fits = prime.power(degree) <= 4_294_967_296
   claim if fails :not_prime(n) { n == prime and not is_prime(prime) }
   claim if fails :degree_below_one(n) { n == degree and degree < 1 }
   claim if fails :too_large { not fits }
-  claim if modulus is none { succeeds == (is_prime(prime) and degree >= 1 and fits) }
+  claim if modulus is none and generator is none {
+    succeeds == (is_prime(prime) and degree >= 1 and fits)
+  }
 
   // A supplied modulus is never swapped for another, in the field or in a refusal's evidence.
   claim if modulus is some(given) and is_prime(prime) and degree >= 1 and fits {
@@ -64,7 +79,8 @@ pub fn Field.new(prime: Int, degree: Int = 1, modulus: Polynomial? = none) -> Fi
     none => primitive_ring(prime, degree)
   }
 
-  Field { arithmetic: Frozen.of(Arithmetic.new(ring)) }
+  chosen = if generator is some(number) { checked_generator(ring, number) } else { none }
+  Field { arithmetic: Frozen.of(Arithmetic.new(ring, chosen)) }
 }
 
 fn check_size(prime: Int, degree: Int) {
@@ -75,6 +91,16 @@ fn check_size(prime: Int, degree: Int) {
   size = prime.checked_pow(degree) else fail FieldError.too_large
   if size > max_size { fail FieldError.too_large }
   if not is_prime(prime) { fail FieldError.not_prime(prime) }
+}
+
+// If its powers missed an element, that one would have no logarithm, and no place in the tables.
+fn checked_generator(ring: Ring, number: Int) -> u32 {
+  if not 0 <= number < ring.size { fail FieldError.generator_out_of_range(number) }
+  if not is_primitive(ring, u32(number), prime_factors(ring.size - 1)) {
+    fail FieldError.not_a_generator(number)
+  }
+
+  u32(number)
 }
 
 // The field's characteristic.
@@ -104,10 +130,14 @@ pub fn Field.modulus(self) -> Polynomial {
   Polynomial.new(to_digits(@arithmetic.ring.tail, @prime(), @degree()) + [1])
 }
 
-// Two fields are the same if they have the same prime and modulus, wherever they were built.
+// Two fields are the same if they have the same prime, modulus and generator, wherever they were
+// built.
 Field is Equal {
   fn equals(self, other: Self) -> Bool {
-    claim result == (@prime() == other.prime() and @modulus() == other.modulus())
+    claim result
+      == (@prime() == other.prime()
+        and @modulus() == other.modulus()
+        and @arithmetic.generator == other.arithmetic.generator)
 
     proof if @prime() == other.prime() and @degree() == other.degree() {
       digits_decide(@arithmetic.ring.tail, other.arithmetic.ring.tail, @prime(), @degree())
@@ -116,6 +146,7 @@ Field is Equal {
     @prime() == other.prime()
       and @degree() == other.degree()
       and @arithmetic.ring.tail == other.arithmetic.ring.tail
+      and @arithmetic.generator == other.arithmetic.generator
   }
 }
 
@@ -156,7 +187,8 @@ pub fn Field.from_integer(self, n: Int) -> Element {
 pub fn Field.zero(self) -> Element { Element.of(self, 0) }
 pub fn Field.one(self) -> Element { Element.of(self, 1) }
 
-// Of the elements whose powers reach every nonzero value, the one with the smallest number.
+// The base of the field's logarithms, whose powers reach every nonzero value. Unless one was
+// chosen, it's the one with the smallest number.
 pub fn Field.generator(self) -> Element {
   claim result.field == self
   claim every number in 1..@size() {

@@ -43,7 +43,7 @@ internal fn primitive_ring(prime: Modulus, degree: Int) -> Ring {
 
 // Whether the candidate has as many different powers as the ring has nonzero values, given the
 // prime factors of that count. If so, each of those values has an inverse, so the ring is a field.
-fn is_primitive(ring: Ring, candidate: u32, factors: [Int]) -> Bool {
+internal fn is_primitive(ring: Ring, candidate: u32, factors: [Int]) -> Bool {
   claim if candidate < ring.size and are_prime_factors(factors, ring.size - 1) {
     result == generates(ring.model(), candidate)
   }

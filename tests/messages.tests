@@ -13,6 +13,16 @@ test refusal {
   2, 2, 0b101 => "the modulus can be factored: x^2 + 1 = (x + 1)(x + 1) modulo 2"
 }
 
+fn generator_refusal(generator: Int) -> Text {
+  _ = Field.new(7, generator: generator) catch e { return "{e}" }
+  "accepted"
+}
+
+test generator_refusal {
+  7 => "7 can't be the generator, since no element has that number"
+  2 => "2 can't be the generator, since its powers miss a nonzero element"
+}
+
 fn message<E: Shown>(call: fn() fails E) -> Text {
   call() catch e { return "{e}" }
   "no failure"

@@ -1,0 +1,92 @@
+import finitefield { DifferentFields, Embedding, Field, FieldPolynomial, Polynomial }
+import ./samples { model_of, numbers_of, small_field }
+
+fn nonzero_logs(field: Field) -> List<Int> { field.elements().filter_map(a => a.log()) }
+
+fn with_generator(field: Field, generator: Int) -> Field {
+  Field.new(field.prime(), field.degree(), field.modulus(), generator)
+}
+
+test "GF(7) takes its logs to the chosen generator" {
+  field = Field.new(7, generator: 5)
+  expect field.generator().number() == 5
+  expect nonzero_logs(field) == [0, 4, 5, 2, 1, 3] and field.zero().log() is none
+  expect field.element(2).log_base(field.element(3)) == 2
+}
+
+test "the CCSDS code's polynomial comes from the powers of its generator" {
+  field = Field.new(2, 8, Polynomial.from_bits(0x187), 173)
+  expect field.element(2).log() == 116
+
+  roots = List.filled_by(32, i => field.generator().power(112 + i))
+  polynomial = FieldPolynomial.from_roots(field, roots)
+  expect polynomial.degree() == 32
+  expect numbers_of(polynomial)[16..].reversed()
+    == [1, 91, 127, 86, 16, 30, 13, 235, 97, 165, 8, 42, 54, 86, 171, 32, 113]
+}
+
+test "another generator changes the logs in the field of AES, and not its inverses" {
+  field = Field.new(2, 8, Polynomial.from_bits(0x11b), 229)
+  expect field.element(3).log() == 8 and field.element(83).log() == 129
+  expect field.element(83).inverse().number() == 202
+
+  usual = Field.new(2, 8, Polynomial.from_bits(0x11b))
+  expect usual.generator().number() == 3 and usual.element(83).log() == 48
+}
+
+test "GF(3^2) keeps its modulus under another generator" {
+  field = Field.new(3, 2, generator: 6)
+  expect field.modulus() == Polynomial.new([2, 1, 1])
+  expect nonzero_logs(field) == [0, 4, 5, 3, 6, 1, 2, 7]
+}
+
+test "a field without tables takes its logs to the chosen generator" {
+  expect Field.new(2_147_483_647, generator: 16_807).element(1_043_618_065).log() == 10_000
+  expect Field.new(2, 32, generator: 4).element(2).log() == 2_147_483_648
+}
+
+test "choosing the package's generator gives the same field as not choosing" {
+  expect Field.new(7, generator: 3) == Field.new(7)
+  expect Field.new(2, generator: 1) == Field.new(2)
+}
+
+test "another generator gives another field, which takes a map to reach" {
+  (first, other) = (Field.new(7, generator: 3), Field.new(7, generator: 5))
+  expect first != other and first.element(2) != other.element(2)
+  expect first.element(2).plus(other.element(2)) fails DifferentFields { .. }
+
+  image = Embedding.new(first, other).apply(first.element(2))
+  expect image == other.element(2) and first.element(2).log() == 2 and image.log() == 4
+}
+
+test "a number that no element has is refused" {
+  n = each(7, -1, (1 << 32) + 3, Int.min_value(), Int.max_value())
+  expect Field.new(7, generator: n) fails :generator_out_of_range(refused) and refused == n
+  expect Field.new(2, 32, generator: 1 << 32) fails :generator_out_of_range(4_294_967_296)
+}
+
+test "a bad size or modulus is refused ahead of a bad generator" {
+  n = each(256, 0)
+  expect Field.new(2, 8, Polynomial.from_bits(0x101), n) fails :reducible(evidence)
+    and evidence.factor == Polynomial.new([1, 1])
+  expect Field.new(2, 8, Polynomial.from_bits(0b111), n) fails :wrong_degree(8, _)
+  expect Field.new(4, generator: n) fails :not_prime(4)
+  expect Field.new(2, 0, generator: n) fails :degree_below_one(0)
+  expect Field.new(2, 33, generator: n) fails :too_large
+}
+
+// Expects the choice to be accepted just if the plain model gives the element the full order.
+fn expect_judged(field: Field, number: Int) {
+  if model_of(field).order(number) == field.size() - 1 {
+    chosen = with_generator(field, number)
+    expect chosen.generator().number() == number
+    expect (chosen == field) == (number == field.generator().number())
+  } else {
+    expect with_generator(field, number) fails :not_a_generator(refused) and refused == number
+  }
+}
+
+test "an element of a small field is accepted just if its powers reach every nonzero one" {
+  field = small_field()
+  for number in 0..field.size() { expect_judged(field, number) }
+}
