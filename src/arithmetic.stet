@@ -14,7 +14,12 @@ internal type Arithmetic {
   internal readonly generator: u32,
   internal readonly period_factors: List<Int>,  // The primes whose product is `period()`.
   internal readonly tables: Tables?,
+  // All that tells one field from another. Each sum and product of elements compares two fields,
+  // and that's quicker with these side by side.
+  internal readonly identity: [u32; 4],
 }
+  claim @identity[0] == @ring.prime and @identity[1] == @ring.degree
+  claim @identity[2] == @ring.tail and @identity[3] == @generator
   claim generates(@ring.model(), @generator)
   claim if @tables is some(tables) {
     tables.model == @ring.model() and tables.generator == @generator
@@ -29,7 +34,8 @@ internal fn Arithmetic.new(ring: Ring, chosen: u32? = none) -> Arithmetic {
 
   generator = chosen else first_generator(ring)
   tables = if ring.size <= max_table_size { Tables.new(ring, generator) } else { none }
-  Arithmetic { ring, generator, period_factors: prime_factors(ring.size - 1), tables }
+  identity = [u32(ring.prime), u32(ring.degree), ring.tail, generator]
+  Arithmetic { ring, generator, period_factors: prime_factors(ring.size - 1), tables, identity }
 }
 
 // Tables only speed up the sums that would otherwise be split into digits.

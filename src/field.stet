@@ -143,10 +143,7 @@ Field is Equal {
       digits_decide(@arithmetic.ring.tail, other.arithmetic.ring.tail, @prime(), @degree())
     }
 
-    @prime() == other.prime()
-      and @degree() == other.degree()
-      and @arithmetic.ring.tail == other.arithmetic.ring.tail
-      and @arithmetic.generator == other.arithmetic.generator
+    @arithmetic.identity == other.arithmetic.identity
   }
 }
 
