@@ -12,6 +12,7 @@ import ./tables { Tables, max_table_size }
 internal type Arithmetic {
   internal readonly ring: Ring,
   internal readonly generator: u32,
+  internal readonly has_first_generator: Bool,
   internal readonly period_factors: List<Int>,  // The primes whose product is `period()`.
   internal readonly tables: Tables?,
   // All that tells one field from another. Each sum and product of elements compares two fields,
@@ -32,10 +33,17 @@ internal spec fn Arithmetic.model(self) -> Model { @ring.model() }
 internal fn Arithmetic.new(ring: Ring, chosen: u32? = none) -> Arithmetic {
   proved require if chosen is some(given) { generates(ring.model(), given) }
 
-  generator = chosen else first_generator(ring)
+  first = first_generator(ring)
+  generator = chosen else first
   tables = if ring.size <= max_table_size { Tables.new(ring, generator) } else { none }
-  identity = [u32(ring.prime), u32(ring.degree), ring.tail, generator]
-  Arithmetic { ring, generator, period_factors: prime_factors(ring.size - 1), tables, identity }
+  Arithmetic {
+    ring,
+    generator,
+    has_first_generator: generator == first,
+    period_factors: prime_factors(ring.size - 1),
+    tables,
+    identity: [u32(ring.prime), u32(ring.degree), ring.tail, generator],
+  }
 }
 
 // Tables only speed up the sums that would otherwise be split into digits.

@@ -150,7 +150,8 @@ Field is Equal {
 Field is Shown {
   fn text(self) -> Text {
     size = if @degree() == 1 { "{@prime()}" } else { "{@prime()}^{@degree()}" }
-    "GF({size}) modulo {@modulus()}"
+    choice = if @arithmetic.has_first_generator { "" } else { " with generator {@generator()}" }
+    "GF({size}) modulo {@modulus()}{choice}"
   }
 }
 

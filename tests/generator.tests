@@ -59,6 +59,18 @@ test "another generator gives another field, which takes a map to reach" {
   expect image == other.element(2) and first.element(2).log() == 2 and image.log() == 4
 }
 
+fn described(prime: Int, degree: Int, generator: Int) -> Text {
+  "{Field.new(prime, degree, generator: generator)}"
+}
+
+test described {
+  7, 1, 5  => "GF(7) modulo x + 4 with generator 5"
+  7, 1, 3  => "GF(7) modulo x + 4"
+  3, 2, 6  => "GF(3^2) modulo x^2 + x + 2 with generator 6"
+  2, 32, 4 => "GF(2^32) modulo x^32 + x^7 + x^5 + x^3 + x^2 + x + 1 with generator 4"
+  2, 32, 2 => "GF(2^32) modulo x^32 + x^7 + x^5 + x^3 + x^2 + x + 1"
+}
+
 test "a number that no element has is refused" {
   n = each(7, -1, (1 << 32) + 3, Int.min_value(), Int.max_value())
   expect Field.new(7, generator: n) fails :generator_out_of_range(refused) and refused == n
@@ -80,7 +92,11 @@ fn expect_judged(field: Field, number: Int) {
   if model_of(field).order(number) == field.size() - 1 {
     chosen = with_generator(field, number)
     expect chosen.generator().number() == number
-    expect (chosen == field) == (number == field.generator().number())
+    if number == field.generator().number() {
+      expect chosen == field and "{chosen}" == "{field}"
+    } else {
+      expect chosen != field and "{chosen}" == "{field} with generator {number}"
+    }
   } else {
     expect with_generator(field, number) fails :not_a_generator(refused) and refused == number
   }

@@ -40,6 +40,14 @@ test "a failure says what went wrong" {
     == "GF(3) modulo x + 1 doesn't fit inside GF(2^2) modulo x^2 + x + 1"
 }
 
+test "a failure tells apart fields that differ only in their generators" {
+  expect message(() => {
+    _ = Field.new(7).one().plus(Field.new(7, generator: 5).one())
+  })
+    == "expected an element of GF(7) modulo x + 4, but found one of "
+      + "GF(7) modulo x + 4 with generator 5"
+}
+
 test "a polynomial's failure says what went wrong" {
   three = Field.new(3)
   point = (three.element(2), three.one())
