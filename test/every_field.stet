@@ -1,6 +1,6 @@
 // Builds every field that the package allows whose degree is 2 or more, and the prime fields below
 // 2^12 and just below 2^32. It puts a random element of each through every operation, and does the
-// same under a supplied modulus.
+// same under a supplied modulus and under a chosen generator.
 
 import finitefield { Element, Embedding, Field }
 import random
@@ -49,6 +49,13 @@ fn try_field(prime: Int, degree: Int, edit rng: random.Rng) -> Bool {
   modulus = field.generator().power(6).minimal_polynomial()
   supplied = Field.new(prime, modulus.degree(), modulus)
   try_element(supplied.element(1 + rng.below(supplied.size() - 1)))
+
+  // The inverse of a generator is one too.
+  inverse = field.generator().inverse()
+  chosen = Field.new(prime, degree, generator: inverse.number())
+  confirm(chosen.generator().number() == inverse.number(), "chosen generator", inverse)
+  confirm(chosen.modulus() == field.modulus(), "same modulus", inverse)
+  try_element(chosen.element(1 + rng.below(chosen.size() - 1)))
   true
 }
 

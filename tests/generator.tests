@@ -1,11 +1,11 @@
 import finitefield { DifferentFields, Embedding, Field, FieldPolynomial, Polynomial }
-import ./samples { model_of, numbers_of, small_field }
+import random
+import ./samples {
+  drawn_element, drawn_field, field_of_any_size, lookalike_fields, model_of, nonzero_elements,
+  numbers_of, small_field, with_drawn_generator, with_generator,
+}
 
 fn nonzero_logs(field: Field) -> List<Int> { field.elements().filter_map(a => a.log()) }
-
-fn with_generator(field: Field, generator: Int) -> Field {
-  Field.new(field.prime(), field.degree(), field.modulus(), generator)
-}
 
 test "GF(7) takes its logs to the chosen generator" {
   field = Field.new(7, generator: 5)
@@ -105,4 +105,51 @@ fn expect_judged(field: Field, number: Int) {
 test "an element of a small field is accepted just if its powers reach every nonzero one" {
   field = small_field()
   for number in 0..field.size() { expect_judged(field, number) }
+}
+
+test "an element is accepted just if it has the full order, in a field of any size" {
+  field = field_of_any_size()
+  for a in nonzero_elements(field, 2) + [field.zero(), field.generator()] {
+    expect_judged(field, a.number())
+  }
+}
+
+// Expects the choice to change the base of the logs, and nothing that's said to stay.
+fn expect_only_logs_change(field: Field, edit rng: random.Rng) {
+  chosen = with_drawn_generator(field, edit rng)
+  map = Embedding.new(field, chosen)
+  (a, b) = (drawn_element(field, edit rng), drawn_element(field, edit rng))
+  (same_a, same_b) = (chosen.element(a.number()), chosen.element(b.number()))
+  expect chosen.modulus() == field.modulus()
+  expect map.apply(a) == same_a and map.preimage(same_b) == b
+
+  expect same_a.plus(same_b).number() == a.plus(b).number()
+  expect same_a.minus(same_b).number() == a.minus(b).number()
+  expect same_a.times(same_b).number() == a.times(b).number()
+  expect same_a.square_root()?.number() == a.square_root()?.number()
+  expect same_a.roots(6).map(root => root.number()) == a.roots(6).map(root => root.number())
+  expect same_a.log() == a.log_base(field.element(chosen.generator().number()))
+}
+
+test "a choice changes the logs and no number, sum or product, in a field of any size" {
+  var rng = random.new(1)
+  expect_only_logs_change(field_of_any_size(), edit rng)
+}
+
+test "a choice changes the logs and no number, sum or product, in any field" (seed: Int) {
+  var rng = random.new(seed)
+  expect_only_logs_change(drawn_field(edit rng), edit rng)
+}
+
+test "elements of fields that look alike never combine, even when they're zero" {
+  (first, second) = lookalike_fields()
+  number = each(0, 1, 2)
+  (a, b) = (first.element(number), second.element(number))
+  expect a != b
+  expect a.plus(b) fails DifferentFields { .. }
+  expect a.minus(b) fails DifferentFields { .. }
+  expect a.times(b) fails DifferentFields { .. }
+  expect a.divided_by(b) fails DifferentFields { .. }
+  expect a.log_base(b) fails DifferentFields { .. }
+  expect Embedding.new(first, first).apply(b) fails DifferentFields { .. }
 }

@@ -72,21 +72,38 @@ fn supplied_field(moduli: [(Int, Int, Int)]) -> Field {
   field
 }
 
-// Returns a field of any prime, degree and modulus, so that the seed decides and no list does.
+// Returns a field of any prime, degree, modulus and generator, so that the seed decides and no list
+// does.
 pub fn drawn_field(edit rng: random.Rng) -> Field {
   degree = 1 + rng.below(if rng.below(2) == 0 { 6 } else { 32 })
   loop {
     prime = 2 + rng.below(1 << (1 + rng.below(32 / degree + 1)))
-    return field_with_drawn_modulus(prime, degree, edit rng) catch e {
+    field = field_with_drawn_modulus(prime, degree, edit rng) catch e {
       if e is :not_prime(_) | :too_large { continue }
       fail e
     }
+
+    return if rng.below(2) == 0 { field } else { with_drawn_generator(field, edit rng) }
   }
 }
 
 pub fn field_with_drawn_modulus(prime: Int, degree: Int, edit rng: random.Rng) -> Field {
   loop {
     return field_modulo(prime, degree, rng.below(1 << 32)) catch :reducible(_) { continue }
+  }
+}
+
+pub fn with_generator(field: Field, generator: Int) -> Field {
+  Field.new(field.prime(), field.degree(), field.modulus(), generator)
+}
+
+pub fn with_drawn_generator(field: Field, edit rng: random.Rng) -> Field {
+  loop {
+    exponent = rng.below(field.size())
+    if exponent.gcd(field.size() - 1) == 1 {
+      generator = field.generator().power(exponent) catch _ { panic("a generator isn't zero") }
+      return with_generator(field, generator.number())
+    }
   }
 }
 
@@ -131,9 +148,10 @@ pub fn drawn_polynomial(field: Field, limit: Int, edit rng: random.Rng) -> Field
 
 // Two fields that have the same numbers, and so are the easiest to mix up.
 pub fn lookalike_fields() -> (Field, Field) {
-  if each(true, false) {
-    (field_modulo(2, 8, 0x1d), field_modulo(2, 8, 0x1b))
-  } else {
-    (Field.new(7), field_modulo(7, 1, 0))
+  match each(0..4) {
+    0 => (field_modulo(2, 8, 0x1d), field_modulo(2, 8, 0x1b))
+    1 => (Field.new(7), field_modulo(7, 1, 0))
+    2 => (Field.new(7), Field.new(7, generator: 5))
+    else => (Field.new(2, 32, generator: 4), Field.new(2, 32))
   }
 }
