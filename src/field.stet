@@ -3,7 +3,7 @@
 import ./arithmetic { Arithmetic }
 import ./digits { digits_decide, to_digits }
 import ./element { Element }
-import ./generators { powers_reach }
+import ./generators { generates, powers_reach }
 import ./integers { is_prime, max_size, prime_factors }
 import ./model { Model }
 import ./modulus { Factorization, checked_ring, has_degree, is_multiple }
@@ -73,6 +73,11 @@ pub fn Field.new(
   claim if succeeds and modulus is some(given) { is_multiple(given, result.model()) }
   claim if fails :reducible(evidence) { modulus is some(given) and evidence.is_about(given, prime) }
 
+  // Nor is a chosen generator.
+  claim if succeeds and generator is some(number) { result.generator().number() == number }
+  claim if fails :generator_out_of_range(n) { generator == n and not 0 <= n < prime.power(degree) }
+  claim if fails :not_a_generator(n) { generator == n and 0 <= n < prime.power(degree) }
+
   check_size(prime, degree)
   ring = match modulus {
     some(given) => checked_ring(prime, degree, given)
@@ -95,6 +100,8 @@ fn check_size(prime: Int, degree: Int) {
 
 // If its powers missed an element, that one would have no logarithm, and no place in the tables.
 fn checked_generator(ring: Ring, number: Int) -> u32 {
+  claim succeeds == generates(ring.model(), number)
+
   if not 0 <= number < ring.size { fail FieldError.generator_out_of_range(number) }
   if not is_primitive(ring, u32(number), prime_factors(ring.size - 1)) {
     fail FieldError.not_a_generator(number)

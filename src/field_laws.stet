@@ -1,8 +1,11 @@
-// The laws that products obey. They're stated without the model, so they'd expose a slip that it
-// shared with the code.
+// The laws that products obey, and those of choosing a generator. The first are stated without the
+// model, so they'd expose a slip that it shared with the code.
 
+import ./digits { digits_decide }
 import ./element { Element }
-import ./generators { product_is_nonzero }
+import ./field { Field }
+import ./polynomial { Polynomial }
+import ./generators { generates, product_is_nonzero }
 import ./laws { product_associates, product_commutes, product_distributes, times_one, times_zero }
 
 pub proof fn one_changes_nothing(a: Element) {
@@ -53,5 +56,55 @@ pub proof fn only_zero_gives_zero(a: Element, b: Element) {
     if not a.is_zero() and not b.is_zero() {
       product_is_nonzero(m, a.field.arithmetic.generator, a.number(), b.number())
     }
+  }
+}
+
+pub proof fn only_a_bad_choice_is_refused(
+  prime: Int,
+  degree: Int,
+  modulus: Polynomial?,
+  generator: Int,
+) {
+  claim if Field.new(prime, degree, modulus) returns usual
+      and Field.new(prime, degree, modulus, generator) fails _ {
+    not generates(usual.model(), generator)
+  }
+}
+
+pub proof fn a_choice_keeps_the_modulus(
+  prime: Int,
+  degree: Int,
+  modulus: Polynomial?,
+  generator: Int,
+) {
+  claim if Field.new(prime, degree, modulus) returns usual
+      and Field.new(prime, degree, modulus, generator) returns chosen {
+    chosen.modulus() == usual.modulus()
+      and (chosen == usual) == (generator == usual.generator().number())
+  }
+}
+
+pub proof fn sums_and_products_ignore_the_generator(
+  a: Element,
+  b: Element,
+  c: Element,
+  d: Element,
+) {
+  spec look_alike = a.field.prime() == c.field.prime()
+    and a.field.modulus() == c.field.modulus()
+    and a.number() == c.number()
+    and b.number() == d.number()
+
+  claim if look_alike and a.plus(b) returns first and c.plus(d) returns second {
+    first.number() == second.number()
+  }
+
+  claim if look_alike and a.times(b) returns first and c.times(d) returns second {
+    first.number() == second.number()
+  }
+
+  if look_alike {
+    digits_decide(a.field.model().tail, c.field.model().tail, a.field.prime(), a.field.degree())
+    prove a.field.model() == c.field.model()
   }
 }
