@@ -105,6 +105,5 @@ pub proof fn sums_and_products_ignore_the_generator(
 
   if look_alike {
     digits_decide(a.field.model().tail, c.field.model().tail, a.field.prime(), a.field.degree())
-    prove a.field.model() == c.field.model()
   }
 }
