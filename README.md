@@ -1,5 +1,5 @@
 # finitefield
-Arithmetic in finite fields of up to 2^32 elements, and on polynomials over them, for error-correcting codes and experiment designs. Name a prime and a degree, and optionally the polynomial that products are reduced by. The package checks or finds that polynomial, finds a generator, and builds lookup tables if the field has at most 65,536 elements.
+Arithmetic in finite fields of up to 2^32 elements, and on polynomials over them, for error-correcting codes and experiment designs. Name a prime and a degree, and optionally the polynomial that products are reduced by and the generator. The package checks or finds each of those, and builds lookup tables if the field has at most 65,536 elements.
 
 Add it to a Stet program with `stet add PATH/TO/THIS/FOLDER local/finitefield`, and then:
 
@@ -56,6 +56,26 @@ fn main() {
 }
 ```
 
+If a standard or a table uses another generator, give its number. Logarithms are then to that base:
+
+```stet
+import local/finitefield { Embedding, Field, Polynomial }
+
+fn main() {
+  // The CCSDS Reed-Solomon code uses x^11, whose number is 173.
+  ccsds = Field.new(2, 8, Polynomial.from_bits(0x187), generator: 173)
+  if ccsds.element(2).log() is some(log) { Console.print("{ccsds.generator()}^{log}") }  // 173^116
+
+  // The polynomial can still be left out.
+  field = Field.new(7, generator: 5)
+  Console.print("{field}")  // GF(7) modulo x + 4 with generator 5
+
+  // That's another field than GF(7) with the package's generator, so it takes a map to reach it.
+  usual = Field.new(7)
+  Console.print("{Embedding.new(usual, field).apply(usual.element(2)).plus(field.one())}")  // 3
+}
+```
+
 demo/main.stet repairs a damaged message with a Reed-Solomon code, and prints orthogonal Latin squares. Build it with `stet build demo/main.stet -o tmp/demo`.
 
 ## The calls
@@ -63,11 +83,11 @@ An element is a polynomial in x, and its *number* has those coefficients as digi
 
 | Field | |
 |-|-|
-| `Field.new(prime, degree = 1, modulus = none)` | Builds a field, or fails with a `FieldError`. Its case `:reducible(evidence)` has `evidence.factor` and `evidence.cofactor`. |
+| `Field.new(prime, degree = 1, modulus = none, generator = none)` | Builds a field, or fails with a `FieldError`. Its case `:reducible(evidence)` has `evidence.factor` and `evidence.cofactor`. A generator gets `:generator_out_of_range(number)` if no element has that number, and `:not_a_generator(number)` if its powers miss a nonzero element. |
 | `prime()`, `degree()`, `size()`, `modulus()` | Describe the field. |
 | `element(number)` | Fails with `OutOfRange` unless the number is from 0 to `size() - 1`. |
 | `zero()`, `one()`, `from_integer(n)` | The last is the sum of n ones, and n may be negative. |
-| `generator()` | The first element whose powers reach every nonzero one. |
+| `generator()` | The element that was chosen, or else the first whose powers reach every nonzero one. |
 | `elements()` | An iterator over them all, by number. |
 
 | Element | |
@@ -108,7 +128,7 @@ A `FieldPolynomial` belongs to one field, even if it's zero. A call that's given
 
 A `Polynomial` has integer coefficients, which a field reads modulo its prime. Make one with `Polynomial.new(coefficients)` or `Polynomial.from_bits(bits)`, and read it with `coefficients`, `degree()` and `at(element)`.
 
-Two fields are the same if they have the same prime and modulus. The modulus that the package finds is the first primitive one, such as 0x11d for GF(2^8). It isn't always the Conway polynomial that GAP and Sage use, so pass theirs if you exchange numbers with them. A field can't be a `const`, so build it once and pass it around.
+Two fields are the same if they have the same prime, modulus and generator. Choosing a generator changes no element's number, sum or product, nor the modulus. The modulus that the package finds is the first primitive one, such as 0x11d for GF(2^8). It isn't always the Conway polynomial that GAP and Sage use, so pass theirs if you exchange numbers with them. A field can't be a `const`, so build it once and pass it around.
 
 ## Speed
 These are rough times from bench/main.stet. They depend on the operands, so don't use this package for secrets.
@@ -127,12 +147,14 @@ In bench/large_polynomials.stet, factoring x^1023 + 1 over GF(2) takes 0.1 s, fi
 
 ## What's proved, checked and tested
 **Proved,** for every call that returns. That a call doesn't panic, and that it ends, is only tested. Every answer that comes from a table also rests on a check that's made when the table is built.
-- Two fields are equal exactly if their primes and moduli are. A call that combines two elements fails if their fields aren't equal, and so does a map that's given an element of the wrong field.
+- Two fields are equal exactly if their primes, moduli and generators are. A call that combines two elements fails if their fields aren't equal, and so does a map that's given an element of the wrong field.
 - `plus`, `minus`, `negated`, `times`, `power`, `from_integer` and an integer polynomial's `at` give the answers of polynomial arithmetic modulo the field's prime and `modulus()`, with tables or without. src/model.stet defines that arithmetic. Products are also commutative and associative, and distribute over sums.
 - `inverse` fails just for zero, and otherwise its product with the element is one. A quotient times its divisor is the dividend. In a large extension field these rest on a check, as listed below.
-- A field has the prime, degree and size that were asked for, and that prime really is one. With no modulus, `Field.new` refuses just a non-prime, a degree below 1 or a size above 2^32, and gives a true reason.
+- A field has the prime, degree and size that were asked for, and that prime really is one. With no modulus or generator, `Field.new` refuses just a non-prime, a degree below 1 or a size above 2^32, and gives a true reason.
 - A supplied polynomial that's accepted becomes the field's modulus, divided by its leading coefficient. If the size is allowed, it gets `:wrong_degree` exactly if its degree modulo the prime isn't the field's. The evidence in a `:reducible` is about that same polynomial and prime.
-- The generator's powers reach every nonzero element, and no two nonzero elements have the product zero. So no field has a modulus that can be factored. That holds because each field's generator is tested as it's searched for, with a panic if there's none. That the search finds one, and finds the first, is only tested.
+- A chosen generator that's accepted becomes the field's. If the field can be built without it, it's refused only if it isn't an element whose order is one less than the size. A refusal for the generator carries its number, and says truly whether an element has that number.
+- Choosing a generator leaves the modulus as it was, and gives the same field exactly if it's the one that the package would pick. Fields that have the same prime and modulus give the same sums and products.
+- The generator's powers reach every nonzero element, and no two nonzero elements have the product zero. So no field has a modulus that can be factored. That holds because each field's generator is tested, whether it's chosen or searched for, with a panic if the search finds none. That the search finds one, and finds the first, is only tested.
 - Every nonzero element has a `log`, which is the least exponent that takes the generator to it. `log_base` gives the least exponent for its base, and none only if there isn't one. Both rest on a check.
 - A call on a `FieldPolynomial`, or one that makes or maps one, fails exactly if it mixes fields, has a zero divisor or modulus, repeats an x, or asks for zero's roots or factors. Its answer is over the right field, and a `RepeatedX` has an x that was repeated. Two of them are equal exactly if their fields and coefficients are.
 - `FieldPolynomial.new` and `from_integers` keep the coefficients that they're given. Sums, differences, products, `scaled_by`, `at` and `derivative` give the textbook answers, with src/polynomial_model.stet defining products and values.
@@ -150,10 +172,11 @@ The proved arithmetic makes the checks on inverses, logs, roots and `factors`.
 **Only tested:** everything else, and in particular:
 - A polynomial that can't be factored is accepted. One that can gets a refusal with a smallest factor. Both are compared with trial division on small polynomials, and tried on large ones whose factors are known.
 - The modulus that the package finds is the first primitive one.
+- A bad size or polynomial is reported ahead of a bad generator, and a field prints its generator only if that isn't the package's. The map between fields that differ only in their generators keeps every number.
 - `square_root` picks the smaller root, and an element's `roots` lists all the roots and nothing else.
 - `order` and minimal polynomials are right.
 - A map keeps sums and products, sends no two elements to one, and sends x to the smallest root. `preimage` undoes it, and `then` does what its two parts do. The maps of polynomials do the same to each coefficient.
 - What `factors` returns can't be factored further, and is monic, distinct and in order. That, a polynomial's `roots`, `gcd`, `lcm` and `inverse_mod` are compared with a search on all the small polynomials over some small fields, and tried in fields that are drawn at random.
 - `from_roots` and `from_points` give the right polynomial.
 
-Roots, logs, orders, minimal polynomials and maps are tried on every element of some small fields, and on samples from the largest, under moduli that are primitive and ones that aren't. Roots, orders and maps are also tried in fields that are drawn at random. A script builds all 6,948 sizes of field that have degree 2 or more, and tries an element of each.
+Roots, logs, orders, minimal polynomials and maps are tried on every element of some small fields, and on samples from the largest, under moduli that are primitive and ones that aren't. Roots, orders and maps are also tried in fields that are drawn at random, with generators that are too. A script builds all 6,948 sizes of field that have degree 2 or more, with a chosen generator and without, and tries an element of each.
