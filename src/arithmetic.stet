@@ -9,6 +9,8 @@ import ./primitive { first_generator }
 import ./ring { Ring }
 import ./tables { Tables, max_table_size }
 
+const half_word = 1 << 32
+
 internal type Arithmetic {
   internal readonly ring: Ring,
   internal readonly generator: u32,
@@ -16,11 +18,11 @@ internal type Arithmetic {
   internal readonly period_factors: List<Int>,  // The primes whose product is `period()`.
   internal readonly tables: Tables?,
   // All that tells one field from another. Each sum and product of elements compares two fields,
-  // and that's quicker with these side by side.
-  internal readonly identity: [u32; 4],
+  // and two words are quicker to compare than four numbers. An array would slow loops over a map.
+  internal readonly identity: (u64, u64),
 }
-  claim @identity[0] == @ring.prime and @identity[1] == @ring.degree
-  claim @identity[2] == @ring.tail and @identity[3] == @generator
+  claim @identity.0 == @ring.prime * half_word + @ring.degree and @ring.degree < half_word
+  claim @identity.1 == @ring.tail * half_word + @generator
   claim generates(@ring.model(), @generator)
   claim if @tables is some(tables) {
     tables.model == @ring.model() and tables.generator == @generator
@@ -42,9 +44,11 @@ internal fn Arithmetic.new(ring: Ring, chosen: u32? = none) -> Arithmetic {
     has_first_generator: generator == first,
     period_factors: prime_factors(ring.size - 1),
     tables,
-    identity: [u32(ring.prime), u32(ring.degree), ring.tail, generator],
+    identity: (packed(u32(ring.prime), u32(ring.degree)), packed(ring.tail, generator)),
   }
 }
+
+fn packed(high: u32, low: u32) -> u64 { u64(high) * half_word + low }
 
 // Tables only speed up the sums that would otherwise be split into digits.
 internal fn Arithmetic.add(self, a: u32, b: u32) -> u32 {
