@@ -30,11 +30,6 @@
 - "The first primitive polynomial" goes by the number that its coefficients make in base prime. For
   a prime field it's x - g instead, where g is the least primitive root.
 - Prime fields with different polynomials of degree 1 are different fields, as in any other degree.
-- Fields that differ only in their generators are different fields, and the map between them keeps
-  every element's number. Choosing the generator that the package would pick is the same as not
-  choosing.
-- A bad size or polynomial is reported ahead of a bad generator.
-- A field prints " with generator N" only if N isn't the one that the package would pick.
 - Where an element has several kth roots, the one that `root(k)` returns can depend on the generator.
 - Elements or polynomials of different fields are never equal, and comparing them isn't a failure.
 - Zero to the power 0 is one. So to base zero, the log of one is 0 and the log of zero is 1.

@@ -141,7 +141,7 @@ These are rough times from bench/main.stet. They depend on the operands, so don'
 | GF(2^31) | 0.3 ms | 33 ns | 150 ns | 1.8 µs | 4 ms |
 | GF(3^20) | 7 ms | 700 ns | 32 µs | 300 µs | 1 ms |
 
-The slowest logs are in GF(5^13), at 10 to 20 ms.
+The slowest logs are in GF(5^13), at 10 to 20 ms. In bench/encoder.stet, a Reed-Solomon (255, 223) encoder that works on elements takes about 1.4 s for 45,000 blocks.
 
 In bench/large_polynomials.stet, factoring x^1023 + 1 over GF(2) takes 0.1 s, finding 200 roots over GF(2^32) takes 0.3 s, and passing through 2,000 points over GF(2^16) takes 0.2 s. There's no limit on degree, so limit one that comes from outside. Products, divisions, roots and points take time that grows as its square, and factoring up to its cube. Factoring a random polynomial takes about 3 s at degree 1,000 over GF(2), and 6 s at degree 200 over GF(2^32). The slowest field is GF(3^20), where 200 roots take 8 s.
 
