@@ -146,37 +146,49 @@ The slowest logs are in GF(5^13), at 10 to 20 ms. In bench/encoder.stet, a Reed-
 In bench/large_polynomials.stet, factoring x^1023 + 1 over GF(2) takes 0.1 s, finding 200 roots over GF(2^32) takes 0.3 s, and passing through 2,000 points over GF(2^16) takes 0.2 s. There's no limit on degree, so limit one that comes from outside. Products, divisions, roots and points take time that grows as its square, and factoring up to its cube. Factoring a random polynomial takes about 3 s at degree 1,000 over GF(2), and 6 s at degree 200 over GF(2^32). The slowest field is GF(3^20), where 200 roots take 8 s.
 
 ## What's proved, checked and tested
-**Proved,** for every call that returns. That a call doesn't panic, and that it ends, is only tested. Every answer that comes from a table also rests on a check that's made when the table is built.
-- Two fields are equal exactly if their primes, moduli and generators are. A call that combines two elements fails if their fields aren't equal, and so does a map that's given an element of the wrong field.
-- `plus`, `minus`, `negated`, `times`, `power`, `from_integer` and an integer polynomial's `at` give the answers of polynomial arithmetic modulo the field's prime and `modulus()`, with tables or without. src/model.stet defines that arithmetic. Products are also commutative and associative, and distribute over sums.
-- `inverse` fails just for zero, and otherwise its product with the element is one. A quotient times its divisor is the dividend. In a large extension field these rest on a check, as listed below.
+**Proved,** for every call that ends without a panic. That a call ends, and doesn't panic, is only tested. Tables, the generator, logs, and inverses in large extension fields also rely on the run-time checks that are listed next.
+
+Building a field:
 - A field has the prime, degree and size that were asked for, and that prime really is one. With no modulus or generator, `Field.new` refuses just a non-prime, a degree below 1 or a size above 2^32, and gives a true reason.
 - A supplied polynomial that's accepted becomes the field's modulus, divided by its leading coefficient. If the size is allowed, it gets `:wrong_degree` exactly if its degree modulo the prime isn't the field's. The evidence in a `:reducible` is about that same polynomial and prime.
-- A chosen generator that's accepted becomes the field's. If the field can be built without it, it's refused only if it isn't an element whose order is one less than the size. A refusal for the generator carries its number, and says truly whether an element has that number.
-- Choosing a generator leaves the modulus as it was, and gives the same field exactly if it's the one that the package would pick. Fields that have the same prime and modulus give the same sums and products.
-- The generator's powers reach every nonzero element, and no two nonzero elements have the product zero. So no field has a modulus that can be factored. That holds because each field's generator is tested, whether it's chosen or searched for, with a panic if the search finds none. That the search finds one, and finds the first, is only tested.
-- Every nonzero element has a `log`, which is the least exponent that takes the generator to it. `log_base` gives the least exponent for its base, and none only if there isn't one. Both rest on a check.
-- A call on a `FieldPolynomial`, or one that makes or maps one, fails exactly if it mixes fields, has a zero divisor or modulus, repeats an x, or asks for zero's roots or factors. Its answer is over the right field, and a `RepeatedX` has an x that was repeated. Two of them are equal exactly if their fields and coefficients are.
-- `FieldPolynomial.new` and `from_integers` keep the coefficients that they're given. Sums, differences, products, `scaled_by`, `at` and `derivative` give the textbook answers, with src/polynomial_model.stet defining products and values.
-- For polynomials, the quotient times the divisor, plus the remainder, is the dividend, and the remainder's degree is below the divisor's.
+- The generator's powers reach every nonzero element, and no two nonzero elements have the product zero. So no field has a modulus that can be factored.
+- A chosen generator that's accepted becomes the field's. If the field can be built without the choice, any true generator is accepted. A refusal of a generator carries its number, and says truly whether an element has that number.
+- Choosing a generator changes no sum or product, nor the modulus. Choosing the one that the package would pick gives the same field as not choosing.
+- Two fields are equal exactly if their primes, moduli and generators are.
+
+Elements:
+- A call that combines two elements fails if their fields aren't equal, and so does a map that's given an element of the wrong field.
+- `plus`, `minus`, `negated`, `times`, `power`, `from_integer` and an integer polynomial's `at` give the answers of polynomial arithmetic modulo the field's prime and `modulus()`, with tables or without. src/model.stet defines that arithmetic. Products are also commutative and associative, and distribute over sums.
+- `inverse` fails just for zero, and otherwise its product with the element is one. A quotient times its divisor is the dividend.
+- Every nonzero element has a `log`, which is the least exponent that takes the generator to it. `log_base` gives the least exponent for its base, and none only if there isn't one.
+
+Polynomials over a field:
+- A call that makes, uses or maps one fails exactly if it mixes fields, has a zero divisor or modulus, repeats an x, or asks for zero's roots or factors. Whatever it returns belongs to the right field, and a `RepeatedX` has an x that was repeated.
+- Two polynomials are equal exactly if their fields and coefficients are.
+- `FieldPolynomial.new` keeps the coefficients that it's given, and `from_integers` reduces each one modulo the prime.
+- Sums, differences, products, `scaled_by`, `at` and `derivative` give the textbook answers. src/polynomial_model.stet defines products and values.
+- The quotient times the divisor, plus the remainder, is the dividend, and the remainder's degree is below the divisor's.
 
 **Checked at run time,** with a panic if the package were wrong:
+- Whenever a field is built, the search for a generator tests each candidate, and panics if none passes. A chosen generator gets the same test, and is refused if it fails.
 - When tables are built, each nonzero element appears once among the powers, and has the matching log.
 - In an extension field without tables, each inverse is multiplied back. In any field without tables, the generator is raised to each `log`.
-- What `root` finds, raised to the index, is the element. If it finds none, Euler's criterion confirms that there's none. `square_root` rests on the same checks.
+- What `root` or `square_root` finds, raised to the index, is the element. If it finds none, Euler's criterion confirms that there's none.
 - A refused polynomial's two factors multiply back to it, and neither is a constant.
 - What `factors` returns multiplies back to the polynomial.
 
-The proved arithmetic makes the checks on inverses, logs, roots and `factors`.
+The checks on inverses, logs, `root`, `square_root` and `factors` use the proved arithmetic. The lists that an element's or a polynomial's `roots` returns aren't checked.
 
 **Only tested:** everything else, and in particular:
 - A polynomial that can't be factored is accepted. One that can gets a refusal with a smallest factor. Both are compared with trial division on small polynomials, and tried on large ones whose factors are known.
-- The modulus that the package finds is the first primitive one.
-- A bad size or polynomial is reported ahead of a bad generator, and a field prints its generator only if that isn't the package's. The map between fields that differ only in their generators keeps every number.
+- `Polynomial.from_bits` reads its bits correctly.
+- The modulus that the package finds is the first primitive one, and the generator that it finds is the first too.
+- A bad size or polynomial is reported ahead of a bad generator. A division or an `inverse_mod` that fails reports the right one of `DifferentFields` and `DivisionByZero`.
+- A field prints its generator only if that isn't the package's. The map between fields that differ only in their generators keeps every number.
 - `square_root` picks the smaller root, and an element's `roots` lists all the roots and nothing else.
 - `order` and minimal polynomials are right.
 - A map keeps sums and products, sends no two elements to one, and sends x to the smallest root. `preimage` undoes it, and `then` does what its two parts do. The maps of polynomials do the same to each coefficient.
-- What `factors` returns can't be factored further, and is monic, distinct and in order. That, a polynomial's `roots`, `gcd`, `lcm` and `inverse_mod` are compared with a search on all the small polynomials over some small fields, and tried in fields that are drawn at random.
+- A polynomial's `roots`, `gcd`, `lcm` and `inverse_mod` are right. Its `factors` can't be factored further, and are monic, distinct and in order. All five are compared with a search on all the small polynomials over some small fields, and tried in fields that are drawn at random.
 - `from_roots` and `from_points` give the right polynomial.
 
 Roots, logs, orders, minimal polynomials and maps are tried on every element of some small fields, and on samples from the largest, under moduli that are primitive and ones that aren't. Roots, orders and maps are also tried in fields that are drawn at random, with generators that are too. A script builds all 6,948 sizes of field that have degree 2 or more, with a chosen generator and without, and tries an element of each.
