@@ -29,3 +29,20 @@ Each of these follows README.md and NOTES.md, but could hurt a user. The worst i
 3. **Sharing one field among cores is slower than using one core.** README.md says to build a field once and pass it around. I split the 45,000 blocks of bench/encoder.stet into four jobs. In turn they take 2.3 s. By `parallel.map` on four cores they take 3.5 s if they share a field, and 0.7 s if each builds its own. The answers are the same.
 
 I also tried the warning on an element's `roots(k)`, which the owner has settled. In GF(2^32), the 16,843,009th roots of one took 1.5 s and about 330 MB, as README.md says.
+
+## 2027-01-07, at 661cce2
+**No bug found.**
+
+I looked where the review above didn't, always from a program that imports the package:
+- **Answers as before.** Today's code and 7896ccb, from before polynomials and chosen generators, printed the same logs, orders, roots, minimal polynomials, maps and refusals in 33,514 fields. Those were all 6,948 sizes of degree 2 or more and about 9,800 primes, each with the modulus that's found and a random one, and with a map from every subfield. Separate arithmetic in Python agreed, and confirmed that each modulus and generator that the package found is the first.
+- **Speed as before.** The ticket's encoder took 2.6 to 3.0 s at 7896ccb, 2.7 to 3.2 s with polynomials (e970f03), and takes 2.1 to 2.7 s now. So it has its speed back, and the gap to README.md's 1.4 s is in the old build too. Nothing in bench/main.stet is slower beyond the noise. In that sweep no field took over 30 ms to build, and no log over 14 ms.
+- **Known factors.** About 6,000 products of minimal polynomials gave back their factors and roots, in order. They had multiplicities on each side of the primes 2 to 7, and chosen generators.
+- **Other builds.** 185 such products passed in a release, a development build, JavaScript and Wasm, with the same checksum. `stet prove deps` passes in the importer.
+- **Getting round a map.** The compiler refuses to set an element's field, to rebuild an element, polynomial or map with another field, and to reach the package's inner names. Each type of failure can be caught by its public name.
+- **Lopsided sizes.** Products, divisions, gcds, lcms and inverses of degree 2,000,000 with degree 16 take at most a few seconds, in either order.
+
+### For the owner to decide
+Neither gives a wrong answer or breaks a written rule, but each could hurt a user. The worst is first. The three in the review above are still open.
+
+1. **A small polynomial can hold all the memory of the large one that it came from.** Over GF(2^16), divide 8,000 random words of 65,535 coefficients by a Reed-Solomon generator of degree 8, one at a time, and keep only the remainders, as in `kept.push(word.divided_by(generator).1)`. They have 8 coefficients each, or 256 KB in all, but the program takes 2 GB. So a program that keeps each block's remainder needs twice its data's size in memory. A difference whose high terms cancel does the same, at 256 KB each, and so does `FieldPolynomial.new` of a list that's padded with zeros to that length. Keeping `FieldPolynomial.new(field, remainder.coefficients())` avoids it: 4,000 of those took 13 MB. README.md says nothing of this. Should a result hold only the memory that it needs?
+2. **A shift by x^n is thousands of times slower in one order than in the other.** Let `p` be a random polynomial of degree 32,768, and `shift` be x^32768. Over GF(2^16), `shift.times(p)` takes 0.5 ms and `p.times(shift)` takes 4 s. Over GF(2^32) they take 2 ms and 42 s. README.md says that a product's time grows as the square of the degree, but not that the order matters, and the package has no call for a shift. Should both orders be quick, or should README.md say which is?
