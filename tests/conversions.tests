@@ -1,7 +1,11 @@
 // Maps between fields of one size.
 
-import finitefield { Embedding, Field }
-import ./samples { field_modulo, over, with_generator }
+import finitefield { Element, Embedding, Field, Polynomial }
+import random
+import ./samples {
+  drawn_element, drawn_field, every_field, field_modulo, field_with_drawn_modulus, over,
+  with_drawn_generator, with_generator,
+}
 
 // Each field is named by the number of its modulus, which includes the leading term.
 fn named(prime: Int, degree: Int, modulus: Int) -> Field {
@@ -45,4 +49,67 @@ test "a map that only changes the generator keeps every number" {
 test "a map from a smaller field doesn't go by the standard field" {
   (source, target) = (Field.new(2, 4), named(2, 8, 0x11b))
   expect Embedding.new(source, target).apply(source.element(2)).number() == 92
+}
+
+// Returns a field of the same size. It's often the standard one, or has the same modulus.
+fn drawn_peer(field: Field, edit rng: random.Rng) -> Field {
+  peer = match rng.below(4) {
+    0 => Field.new(field.prime(), field.degree())
+    1 => field
+    else => field_with_drawn_modulus(field.prime(), field.degree(), edit rng)
+  }
+
+  if rng.below(2) == 0 { peer } else { with_drawn_generator(peer, edit rng) }
+}
+
+test "any chain of maps that ends where it began gives an element back" (seed: Int) {
+  var rng = random.new(seed)
+  home = drawn_field(edit rng)
+  a = drawn_element(home, edit rng)
+  var image = a
+  for _ in 0..1 + rng.below(3) {
+    image = Embedding.new(image.field, drawn_peer(image.field, edit rng)).apply(image)
+  }
+
+  expect Embedding.new(image.field, home).apply(image) == a
+}
+
+test "a map between fields of one size keeps sums and products" (seed: Int) {
+  var rng = random.new(seed)
+  source = drawn_field(edit rng)
+  map = Embedding.new(source, drawn_peer(source, edit rng))
+  (a, b) = (drawn_element(source, edit rng), drawn_element(source, edit rng))
+  expect map.apply(a.plus(b)) == map.apply(a).plus(map.apply(b))
+  expect map.apply(a.times(b)) == map.apply(a).times(map.apply(b))
+  expect (map.apply(a) == map.apply(b)) == (a == b)
+}
+
+// Returns each element's image in the standard field, by number. This uses no map.
+fn standard_images(field: Field) -> List<Element> {
+  standard = Field.new(field.prime(), field.degree())
+  root = standard.elements().first_where(x => field.modulus().at(x).is_zero())
+    else panic("a modulus has a root in every field of its size")
+
+  field.elements().map(a => Polynomial.new(a.coefficients()).at(root))
+}
+
+test "between any two moduli, an element goes to the one with its image in the standard field" {
+  (prime, degree) = each((5, 1), (2, 4), (2, 6), (2, 8), (3, 2), (3, 4), (5, 2))
+  fields = every_field(prime, degree)
+  images = fields.map(field => standard_images(field))
+  for i, source in fields {
+    for j, target in fields {
+      map = Embedding.new(source, target)
+      expect source.elements().map(a => images[j][map.apply(a).number()]) == images[i]
+    }
+  }
+}
+
+test "from a smaller field, x goes to the smallest root under any modulus of the target" {
+  (prime, degree, multiple) = each((2, 2, 4), (2, 3, 6), (2, 4, 8), (3, 2, 4))
+  source = Field.new(prime, degree)
+  for target in every_field(prime, multiple) {
+    smallest = target.elements().first_where(root => source.modulus().at(root).is_zero())
+    expect Embedding.new(source, target).apply(source.element(prime)) == smallest
+  }
 }
