@@ -14,13 +14,15 @@
 4. The generator's powers reach every nonzero element, whoever chose it, and a logarithm undoes a
    power.
 5. A root, raised to its index, gives the element back. If a root exists, it's found.
-6. A map from a subfield keeps sums and products, and never sends two elements to one.
+6. A map keeps sums and products, and never sends two elements to one.
 7. Lookup tables change how fast an answer comes, and never the answer.
 8. For polynomials, the quotient times the divisor, plus the remainder, is exactly the dividend, and
    the remainder's degree is below the divisor's.
 9. A polynomial's factors, with their multiplicities and its leading coefficient, multiply back to
    exactly the polynomial, and none can be factored further.
 10. Choosing a generator changes no element's number, sum or product, nor the defining polynomial.
+11. Any chain of the maps that the package finds between fields of one size, if it ends where it
+    began, gives every element back.
 
 ## Other rules
 - A supplied polynomial is divided by its leading coefficient, so `modulus()` is always monic. It
@@ -33,8 +35,6 @@
 - Where an element has several kth roots, the one that `root(k)` returns can depend on the generator.
 - Elements or polynomials of different fields are never equal, and comparing them isn't a failure.
 - Zero to the power 0 is one. So to base zero, the log of one is 0 and the log of zero is 1.
-- `Embedding.new` sends x to the root of the source's modulus that has the smallest number, so a
-  field's map into itself changes nothing.
 - A size above 2^32 is refused as too large, whether or not its base is a prime.
 - A call that mixes fields fails for that reason, even if it also has a zero divisor or a repeated x.
 - If several x's are repeated among the points, the refusal carries the one that repeats first.

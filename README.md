@@ -126,6 +126,10 @@ A `FieldPolynomial` belongs to one field, even if it's zero. A call that's given
 | `minimal_polynomial(b)` | The coefficients of b's minimal polynomial over the source. |
 | `then(next)` | Joins two maps. Use it for a tower of fields, since a map that's found directly may be a different one. |
 
+A field is *standard* if it has the modulus that the package finds for its size. A map into a standard field sends x to the root of the source's modulus that has the smallest number. Any other map between fields of one size sends an element to the one that has the same image in the standard field. Generators have no say. So any chain of such maps that ends where it began gives every element back.
+
+That's only for fields of one size. A map from a smaller field sends x to the smallest root in its target, standard or not, so two routes to a larger field can disagree. From GF(2^2), 2 goes to 214 in GF(2^8) directly, and to 215 through GF(2^4). The route matters even if one of its steps only changes the modulus. Choose one route, join its maps with `then`, and come back by `preimage`.
+
 A `Polynomial` has integer coefficients, which a field reads modulo its prime. Make one with `Polynomial.new(coefficients)` or `Polynomial.from_bits(bits)`, and read it with `coefficients`, `degree()` and `at(element)`.
 
 Two fields are the same if they have the same prime, modulus and generator. Choosing a generator changes no element's number, sum or product, nor the modulus. The modulus that the package finds is the first primitive one, such as 0x11d for GF(2^8). It isn't always the Conway polynomial that GAP and Sage use, so pass theirs if you exchange numbers with them. A field can't be a `const`, so build it once and pass it around.
@@ -187,7 +191,8 @@ The checks on inverses, logs, `root`, `square_root` and `factors` use the proved
 - A field prints its generator only if that isn't the package's. The map between fields that differ only in their generators keeps every number.
 - `square_root` picks the smaller root, and an element's `roots` lists all the roots and nothing else.
 - `order` and minimal polynomials are right.
-- A map keeps sums and products, sends no two elements to one, and sends x to the smallest root. `preimage` undoes it, and `then` does what its two parts do. The maps of polynomials do the same to each coefficient.
+- A map keeps sums and products, and sends no two elements to one. `preimage` undoes it, and `then` does what its two parts do. The maps of polynomials do the same to each coefficient.
+- `Embedding.new` finds the map that's described above, and a chain of maps between fields of one size brings every element home. The rule is compared with a search for every pair of moduli of some small fields, including GF(2^8), and chains are drawn at random.
 - A polynomial's `roots`, `gcd`, `lcm` and `inverse_mod` are right. Its `factors` can't be factored further, and are monic, distinct and in order. All five are compared with a search on all the small polynomials over some small fields, and tried in fields that are drawn at random.
 - `from_roots` and `from_points` give the right polynomial.
 

@@ -1,12 +1,14 @@
 // Maps from a subfield into a field that contains it.
 
-import ./conjugates { conjugates, minimal_polynomial }
+import ./conjugates { minimal_polynomial }
 import ./digits { to_digits }
 import ./element { DifferentFields, Element }
 import ./factoring { one_factor }
 import ./field { Field }
 import ./field_polynomial { FieldPolynomial }
 import ./polynomial_ring { PolynomialRing }
+import ./primitive { primitive_ring }
+import ./ring { Ring }
 
 // A map that keeps sums and products. It's the only way for an element or a polynomial to change
 // fields.
@@ -32,7 +34,10 @@ NotASubfield is Shown {
 // one modulus to another.
 //
 // There are as many such maps as the source has degrees, one for each root of its modulus in the
-// target. This one sends x to the root that has the smallest number.
+// target. From a smaller field, or into a standard one, this sends x to the root that has the
+// smallest number. A field is standard if it has the modulus that Field.new finds. Any other map
+// sends an element to the one that has the same image in the standard field. So a chain of maps
+// between fields of one size that ends where it began changes nothing.
 pub fn Embedding.new(source: Field, target: Field) -> Embedding fails NotASubfield {
   claim fails == (source.prime() != target.prime() or target.degree() % source.degree() != 0)
   claim if succeeds { result.source == source and result.target == target }
@@ -41,7 +46,7 @@ pub fn Embedding.new(source: Field, target: Field) -> Embedding fails NotASubfie
     fail NotASubfield { source, target }
   }
 
-  root = smallest_root_of_modulus(source, target)
+  root = image_of_x(source, target)
   var basis = List<u32>(), power: u32 = 1
   for _ in 0..source.degree() {
     basis.push(power)
@@ -85,13 +90,35 @@ fn Embedding.eliminate(self, value: u32) -> (u32, u32) {
   (origin, rest)
 }
 
-fn smallest_root_of_modulus(source: Field, target: Field) -> u32 {
-  // The coefficients are constants, which have the same numbers in both fields.
-  modulus = source.modulus().coefficients.map(coefficient => u32(coefficient))
-  linear_factor = one_factor(PolynomialRing.new(target.arithmetic.ring), modulus, 1)
-  root = target.arithmetic.negate(linear_factor[0])
-  conjugates(target.arithmetic, root, target.prime()).min()
-    else panic("a root is its own conjugate")
+// Chooses among the roots of the source's modulus in the target.
+fn image_of_x(source: Field, target: Field) -> u32 {
+  ring = target.arithmetic.ring
+  roots = roots_of_modulus(source, ring)
+  if source.degree() < target.degree() or roots.size == 1 { return roots[0] }
+
+  // A whole Field would take longer to build, for tables that aren't needed.
+  standard = primitive_ring(ring.prime, ring.degree)
+  if standard.tail == ring.tail { return roots[0] }
+
+  // The target's map into the standard field takes these roots to the ones there, and the source's
+  // map takes x to the smallest of those.
+  standard_x = roots_of_modulus(target, standard)[0]
+  polynomials = PolynomialRing.new(standard)
+  roots.min_by(root => {
+    polynomials.value(to_digits(root, ring.prime, ring.degree).map(digit => u32(digit)), standard_x)
+  }) else panic("a modulus has a root")
+}
+
+// Returns them in the order of their numbers. The field has to fit inside the ring.
+fn roots_of_modulus(field: Field, ring: Ring) -> List<u32> {
+  // The coefficients are constants, which have the same numbers in both.
+  modulus = field.modulus().coefficients.map(coefficient => u32(coefficient))
+  linear_factor = one_factor(PolynomialRing.new(ring), modulus, 1)
+
+  // Raising a root to the prime gives the next.
+  var roots: List<u32> = [ring.negate(linear_factor[0])]
+  for at in 1..field.degree() { roots.push(ring.power(roots[at - 1], ring.prime)) }
+  roots.sorted()
 }
 
 // Returns the element of the target that stands for this element of the source.

@@ -177,8 +177,13 @@ test "a joined map does what its two parts do between large fields" {
   (prime, degree, tail) = each((2, 32, 0x8d), (3, 11, 11))
   field = Field.new(prime, degree)
 
-  // Going there and back needn't bring an element home.
-  expect expect_joined(field, field_modulo(prime, degree, tail), field)
+  // Going there and back is the field's map into itself.
+  expect not expect_joined(field, field_modulo(prime, degree, tail), field)
+}
+
+test "a joined map does what its two parts do in a large tower, where the direct map doesn't" {
+  (prime, low, middle, high) = each((2, 8, 16, 32), (3, 5, 10, 20))
+  expect expect_joined(Field.new(prime, low), Field.new(prime, middle), Field.new(prime, high))
 }
 
 test "from GF(4) to GF(256), x goes to 215 through GF(16) and to 214 directly" {
