@@ -116,7 +116,7 @@ An element is a polynomial in x, and its *number* has those coefficients as digi
 | `roots()` | A `Root { element, multiplicity }` for each root in its own field, by number. Zero fails with `ZeroPolynomial`. |
 | `factors()` | Returns the leading coefficient, and a `Factor { polynomial, multiplicity }` for each monic irreducible factor. They go by degree, and then by their coefficients' numbers from the highest power down. Zero fails with `ZeroPolynomial`. |
 
-A `FieldPolynomial` belongs to one field, even if it's zero. A call that's given a polynomial or an element of another fails with `DifferentFields`, and polynomials over different fields are never equal.
+A `FieldPolynomial` belongs to one field, even if it's zero. A call that's given a polynomial or an element of another fails with `DifferentFields`, and polynomials over different fields are never equal. However it was made, it holds memory only in proportion to its own length.
 
 | Embedding | |
 |-|-|
@@ -195,5 +195,6 @@ The checks on inverses, logs, `root`, `square_root` and `factors` use the proved
 - `Embedding.new` finds the map that's described above, and a chain of maps between fields of one size brings every element home. The rule is compared with a search for every pair of moduli of some small fields, including GF(2^8), and chains are drawn at random.
 - A polynomial's `roots`, `gcd`, `lcm` and `inverse_mod` are right. Its `factors` can't be factored further, and are monic, distinct and in order. All five are compared with a search on all the small polynomials over some small fields, and tried in fields that are drawn at random.
 - `from_roots` and `from_points` give the right polynomial.
+- A polynomial's memory is in proportion to its length, whichever call returned it.
 
 Roots, logs, orders, minimal polynomials and maps are tried on every element of some small fields, and on samples from the largest, under moduli that are primitive and ones that aren't. Roots, orders and maps are also tried in fields that are drawn at random, with generators that are too. A script builds all 6,948 sizes of field that have degree 2 or more, with a chosen generator and without, and tries an element of each.

@@ -56,11 +56,16 @@ inline fn PolynomialRing.inverse(self, a: u32) -> u32 {
   if @arithmetic is some(arithmetic) { arithmetic.inverse(a) } else { @field.inverse(a) }
 }
 
+// Only this shortens a polynomial, so it's what keeps one's memory in proportion to its length.
 internal fn without_leading_zeros(take polynomial: List<u32>) -> List<u32> {
   claim result.size <= polynomial.size and result.last() != 0
   claim every power, coefficient in polynomial { coefficient == (result.get(power) else 0) }
 
+  padded_size = polynomial.size
   while polynomial.last() == 0 { _ = polynomial.pop() }
+
+  // Shrinking allocates, which would slow short polynomials down to save a few bytes.
+  if padded_size > 4 * polynomial.size + 16 { polynomial.shrink_to_fit() }
   polynomial
 }
 
