@@ -4,5 +4,7 @@ set -eu
 
 folder=$(mktemp -d)
 trap 'rm -rf "$folder"' EXIT
-stet build bench/large_polynomials.stet -o "$folder/jobs"
-"$folder/jobs"
+for jobs in large_polynomials sparse_products; do
+  stet build "bench/$jobs.stet" -o "$folder/$jobs"
+  "$folder/$jobs"
+done

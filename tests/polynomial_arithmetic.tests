@@ -31,6 +31,12 @@ test "arithmetic agrees with the plain model in fields drawn at random" (seed: I
   expect_plain_answers(drawn_field(edit rng), edit rng)
 }
 
+test "a shift gives the same product in either order" {
+  field = Field.new(2, 8)
+  (a, shift) = (over(field, [3, 0, 7, 1]), over(field, [0, 0, 0, 5]))
+  expect a.times(shift) == over(field, [0, 0, 0, 15, 0, 27, 5]) and shift.times(a) == a.times(shift)
+}
+
 test "a derivative reads each power modulo the prime" {
   expect "{over(Field.new(3), [1, 0, 0, 0, 0, 0, 2]).derivative()}" == "0"
   expect "{over(Field.new(2, 2), [1, 2, 3, 3, 1]).derivative()}" == "3x^2 + 2"

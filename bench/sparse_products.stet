@@ -1,0 +1,38 @@
+// Multiplies long polynomials by ones that have few nonzero terms, and fails if either order is
+// slow.
+
+import finitefield { Field, FieldPolynomial }
+import random
+
+data Failed { job: Text, reason: Text }
+
+fn multiply_both_ways(job: Str, dense: FieldPolynomial, sparse: FieldPolynomial) {
+  start = Clock.monotonic()
+  sparse_first = sparse.times(dense)
+  middle = Clock.monotonic()
+  dense_first = dense.times(sparse)
+  end = Clock.monotonic()
+
+  Console.print("{job}: {middle - start} with it first, {end - middle} with it second")
+  if sparse_first != dense_first { fail Failed { job, reason: "the answers differ" } }
+  if end - start > 500ms { fail Failed { job, reason: "too slow" } }
+}
+
+fn drawn_dense(field: Field, degree: Int, edit rng: random.Rng) -> FieldPolynomial {
+  lower = List.filled_by(degree, _ => field.element(rng.below(field.size())))
+  FieldPolynomial.new(field, lower + [field.one()])
+}
+
+fn sum_of_powers(field: Field, powers: [Int]) -> FieldPolynomial {
+  FieldPolynomial.new(field, List.filled_by((powers.max() else -1) + 1, power => {
+    field.from_integer(Int(powers.has(power)))
+  }))
+}
+
+fn main() {
+  var rng = random.new(1)
+  field = Field.new(2, 32)
+  word = drawn_dense(field, 32_768, edit rng)
+  multiply_both_ways("x^32768", word, sum_of_powers(field, [32_768]))
+  multiply_both_ways("x^32768 + 1", word, sum_of_powers(field, [32_768, 0]))
+}
