@@ -29,10 +29,23 @@ fn sum_of_powers(field: Field, powers: [Int]) -> FieldPolynomial {
   }))
 }
 
+// The sparse polynomial's terms can be anywhere, and either polynomial can be the longer one.
+fn multiply_drawn(field: Field, edit rng: random.Rng) {
+  for _ in 0..4 {
+    dense = drawn_dense(field, 10_000 + rng.below(60_000), edit rng)
+    powers = List.filled_by(1 + rng.below(5), _ => rng.below(100_000))
+    job = "GF({field.size()}), degree {dense.degree()} by the powers {powers}"
+    multiply_both_ways(job, dense, sum_of_powers(field, powers))
+  }
+}
+
 fn main() {
   var rng = random.new(1)
   field = Field.new(2, 32)
   word = drawn_dense(field, 32_768, edit rng)
   multiply_both_ways("x^32768", word, sum_of_powers(field, [32_768]))
   multiply_both_ways("x^32768 + 1", word, sum_of_powers(field, [32_768, 0]))
+  for (prime, degree) in [(2, 1), (2, 16), (3, 10), (2, 32), (4_294_967_291, 1)] {
+    multiply_drawn(Field.new(prime, degree), edit rng)
+  }
 }

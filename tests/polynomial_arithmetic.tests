@@ -37,6 +37,15 @@ test "a shift gives the same product in either order" {
   expect a.times(shift) == over(field, [0, 0, 0, 15, 0, 27, 5]) and shift.times(a) == a.times(shift)
 }
 
+test "a product with a sparse polynomial is the plain one in either order" (seed: Int) {
+  var rng = random.new(seed), numbers = List.filled(1 + rng.below(60), 0)
+  field = drawn_field(edit rng)
+  for _ in 0..rng.below(4) { numbers[rng.below(numbers.size)] = rng.below(field.size()) }
+  (sparse, other) = (over(field, numbers), drawn_polynomial(field, 30, edit rng))
+  product = plain.product(sparse, other)
+  expect sparse.times(other) == product and other.times(sparse) == product
+}
+
 test "a derivative reads each power modulo the prime" {
   expect "{over(Field.new(3), [1, 0, 0, 0, 0, 0, 2]).derivative()}" == "0"
   expect "{over(Field.new(2, 2), [1, 2, 3, 3, 1]).derivative()}" == "3x^2 + 2"
