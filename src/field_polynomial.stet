@@ -175,7 +175,7 @@ pub fn FieldPolynomial.times(self, other: FieldPolynomial) -> FieldPolynomial
     }
   }
 
-  FieldPolynomial.of(@field, @ring().multiply(@values, other.values_in(@field)))
+  FieldPolynomial.of(@field, @ring().multiply_either_way(@values, other.values_in(@field)))
 }
 
 // The product with an element.

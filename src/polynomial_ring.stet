@@ -143,6 +143,7 @@ internal fn PolynomialRing.derivative(self, polynomial: [u32]) -> List<u32> {
   }))
 }
 
+// This skips a's zero terms, but not b's.
 internal fn PolynomialRing.multiply(self, a: [u32], b: [u32]) -> List<u32> {
   spec m = @model()
   spec is_valid = is_over(m, a) and is_over(m, b)
@@ -160,6 +161,36 @@ internal fn PolynomialRing.multiply(self, a: [u32], b: [u32]) -> List<u32> {
   }
 
   without_leading_zeros(product)
+}
+
+// The same, but it's quick if either side has few nonzero terms.
+internal fn PolynomialRing.multiply_either_way(self, a: [u32], b: [u32]) -> List<u32> {
+  spec m = @model()
+  spec is_valid = is_over(m, a) and is_over(m, b)
+  claim if is_valid {
+    every power: Int { term(result, power) == product_term(m, a, 0, b, power) }
+  }
+
+  // With a short side either order is quick, and counting would only slow it down. The costs are
+  // rough, so a close call keeps the caller's order too.
+  if min(a.size, b.size) <= 8 or product_cost(a, b) <= 2 * product_cost(b, a) {
+    return @multiply(a, b)
+  }
+
+  prove every power: Int {
+    if is_valid {
+      product_term(m, a, 0, b, power) == product_term(m, b, 0, a, power)
+    }
+  } by {
+    products_commute(m, a, b, power)
+  }
+
+  @multiply(b, a)
+}
+
+// How many products of coefficients `multiply` works out.
+fn product_cost(a: [u32], b: [u32]) -> i128 {
+  i128(a.count(coefficient => coefficient != 0)) * b.size
 }
 
 // Returns the quotient and the remainder.

@@ -46,6 +46,54 @@ spec fn has_added(
   }
 }
 
+proof fn products_commute(m: Model, a: [u32], b: [u32], power: Int) {
+  require is_over(m, a), is_over(m, b)
+
+  claim product_term(m, a, 0, b, power) == product_term(m, b, 0, a, power)
+
+  zero_laws(m)
+  higher_terms_add_nothing(m, a, 0, b, power)
+  higher_terms_add_nothing(m, b, max(power + 1, 0), a, power)
+  if power >= 0 { terms_change_sides(m, a, 0, b, power) }
+}
+
+proof fn higher_terms_add_nothing(m: Model, a: [u32], lowest: Int, b: [u32], power: Int) {
+  require is_over(m, a), lowest >= 0
+  decreases a.size - lowest
+
+  claim if lowest > power { product_term(m, a, lowest, b, power) == 0 }
+
+  zero_laws(m)
+  if lowest < a.size { higher_terms_add_nothing(m, a, lowest + 1, b, power) }
+}
+
+// What a's terms below x^lowest add to a coefficient is what b's highest terms add to it.
+proof fn terms_change_sides(m: Model, a: [u32], lowest: Int, b: [u32], power: Int) {
+  require is_over(m, a), is_over(m, b), 0 <= lowest <= power + 1
+  decreases power + 1 - lowest
+
+  spec of_b = product_term(m, b, power + 1 - lowest, a, power)
+  claim m.sum(product_term(m, a, lowest, b, power), of_b) == product_term(m, b, 0, a, power)
+
+  if lowest > power {
+    higher_terms_add_nothing(m, a, lowest, b, power)
+    prove of_b == product_term(m, b, 0, a, power)
+    plus_zero(m, of_b)
+  } else {
+    times_zero(m, term(b, power - lowest))
+    times_zero(m, term(a, lowest))
+    plus_zero(m, 0)
+    moved = m.product(term(b, power - lowest), term(a, lowest))
+    of_a = product_term(m, a, lowest + 1, b, power)
+    terms_change_sides(m, a, lowest + 1, b, power)
+    product_commutes(m, term(b, power - lowest), term(a, lowest))
+    prove product_term(m, a, lowest, b, power) == m.sum(of_a, moved)
+    prove product_term(m, b, power - lowest, a, power) == m.sum(of_b, moved)
+    sum_associates(m, of_a, moved, of_b)
+    sum_commutes(m, moved, of_b)
+  }
+}
+
 // Whether long division has found the quotient's terms from x^lowest up.
 spec fn is_divided_down_to(
   m: Model,
