@@ -4,7 +4,7 @@ set -eu
 
 folder=$(mktemp -d)
 trap 'rm -rf "$folder"' EXIT
-for jobs in large_polynomials sparse_products; do
+for jobs in large_polynomials sparse_products many_roots; do
   stet build "bench/$jobs.stet" -o "$folder/$jobs"
   "$folder/$jobs"
 done

@@ -1,7 +1,7 @@
 import finitefield { Element, Field, FieldPolynomial, Root, ZeroPolynomial }
 import random
 import ./plain_polynomials as plain
-import ./samples { drawn_element, drawn_field, over, small_field }
+import ./samples { drawn_element, drawn_field, elements, numbers_of, over, small_field }
 
 fn roots_of(prime: Int, degree: Int, numbers: [Int]) -> List<(Int, Int)> {
   over(Field.new(prime, degree), numbers)
@@ -34,6 +34,19 @@ test "every element is a root of x^size - x" {
   field = small_field()
   polynomial = over(field, List.filled(field.size(), 0) + [1]).minus(over(field, [0, 1]))
   expect polynomial.roots() == field.elements().map(element => Root { element, multiplicity: 1 })
+}
+
+test "x^4095 + 1 has every nonzero element of GF(2^12) as a root, once and in order" {
+  set_time_limit(120s)
+  expect roots_of(2, 12, [1] + List.filled(4094, 0) + [1]) == List.filled_by(4095, n => (n + 1, 1))
+}
+
+test "repeated roots are counted when every element is a root" {
+  field = Field.new(2, 4)
+  repeated = FieldPolynomial.from_roots(field, elements(field, [0, 0, 2, 2, 2]))
+  polynomial = over(field, [1] + List.filled(14, 0) + [1]).times(repeated)
+  expect roots_of(2, 4, numbers_of(polynomial))
+    == [(0, 2), (1, 1), (2, 4)] + List.filled_by(13, n => (n + 3, 1))
 }
 
 // Returns x^2 + x + c, for a c that leaves it no roots. Then 1 - 4c isn't a square, or where that
