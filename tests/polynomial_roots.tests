@@ -82,3 +82,20 @@ test "roots are found again in any field, among factors that have none" (seed: I
 
   expect polynomial.roots() == roots
 }
+
+test "roots and their counts are found whatever share of the field they are" (seed: Int) {
+  var rng = random.new(seed), roots = List<Root>()
+  (prime, degree) = try rng.choice([(2, 3), (2, 8), (3, 5), (13, 2), (251, 1)])
+  field = Field.new(prime, degree)
+  rarity = 1 << rng.below(8)
+  least = 1 + rng.below(2)
+  for element in field.elements() {
+    if rng.below(rarity) == 0 {
+      roots.push(Root { element, multiplicity: least + rng.below(3) })
+    }
+  }
+
+  repeated = roots.flat_map(root => List.filled(root.multiplicity, root.element))
+  polynomial = FieldPolynomial.from_roots(field, repeated)
+  expect polynomial.times(rootless_quadratic(field, edit rng)).roots() == roots
+}
