@@ -149,6 +149,10 @@ The slowest logs are in GF(5^13), at 10 to 20 ms. In bench/encoder.stet, a Reed-
 
 In bench/large_polynomials.stet, factoring x^1023 + 1 over GF(2) takes 0.1 s, finding 200 roots over GF(2^32) takes 0.3 s, and passing through 2,000 points over GF(2^16) takes 0.2 s. There's no limit on degree, so limit one that comes from outside. Products, divisions, roots and points take time that grows as its square, and factoring up to its cube. Factoring a random polynomial takes about 3 s at degree 1,000 over GF(2), and 6 s at degree 200 over GF(2^32). The slowest field is GF(3^20), where 200 roots take 8 s.
 
+A product is quick in either order if one side has few nonzero terms. In bench/sparse_products.stet, shifting a polynomial of degree 32,768 over GF(2^32) by x^32768 takes 2 ms.
+
+`roots` tries every element when a polynomial has enough different roots to make that the quicker way. In bench/many_roots.stet, the roots of x^16383 + 1 over GF(2^14) take about 1 s, and 16,000 roots in GF(2^16) take 7 s. Calling `at` on every element takes about twice as long as either.
+
 ## What's proved, checked and tested
 **Proved,** for every call that ends without a panic. That a call ends, and doesn't panic, is only tested. Tables, the generator, logs, and inverses in large extension fields also rely on the run-time checks that are listed next.
 

@@ -39,8 +39,12 @@ internal fn factors_up_to(
 
     power_of_x = ring.power_mod(power_of_x, ring.field.size, rest)
     product = ring.gcd(rest, ring.subtract(power_of_x, [0, 1]))
+    if product.size == 1 { continue }
+
+    // One copy of every factor goes first, which leaves less to divide by each.
+    rest = ring.divide(rest, product).0
     for factor in every_factor(ring, product, degree) {
-      found.push((factor, divide_out(ring, edit rest, factor)))
+      found.push((factor, 1 + divide_out(ring, edit rest, factor)))
     }
   }
 
@@ -68,6 +72,8 @@ internal fn one_factor(ring: PolynomialRing, product: [u32], degree: Int) -> Lis
 
 // The same, but returns them all in order.
 fn every_factor(ring: PolynomialRing, product: [u32], degree: Int) -> List<List<u32>> {
+  if degree == 1 and has_many_roots(ring, product) { return linear_factors(ring, product) }
+
   var rng = random.new(1), found = List<List<u32>>(), unsplit: List<List<u32>> = [copy product]
   while unsplit.pop() is some(factors) {
     if factors.size - 1 == degree {
@@ -80,6 +86,24 @@ fn every_factor(ring: PolynomialRing, product: [u32], degree: Int) -> List<List<
   }
 
   found.sorted_by(factor => factor.reversed())
+}
+
+// Whether trying every element would be quicker than splitting this product of linear factors. For
+// each root, the first takes a step for each element, and the second a few for each root and each
+// bit of an element.
+fn has_many_roots(ring: PolynomialRing, product: [u32]) -> Bool {
+  count = product.size - 1
+  count >= 2 and 2 * count * ring.field.size.bit_width() >= ring.field.size
+}
+
+// Finds them in order, by trying every element.
+fn linear_factors(ring: PolynomialRing, polynomial: [u32]) -> List<List<u32>> {
+  var found = List<List<u32>>()
+  for root, value in ring.every_value(polynomial) {
+    if value == 0 { found.push([ring.field.negate(u32(root)), 1]) }
+  }
+
+  found.sorted()
 }
 
 // Given a product of two or more such polynomials, returns the product of some but not all of them.

@@ -128,6 +128,17 @@ internal fn PolynomialRing.value(self, polynomial: [u32], x: u32) -> u32 {
   value
 }
 
+// The value at each element, by number. This is quicker than a call of `value` for each, because no
+// step has to wait for the one before it.
+internal fn PolynomialRing.every_value(self, polynomial: [u32]) -> List<u32> {
+  var values = List.filled(@field.size, u32(0))
+  for coefficient in reverse polynomial {
+    for x, edit value in values { value = @sum(coefficient, @product(value, u32(x))) }
+  }
+
+  values
+}
+
 internal fn PolynomialRing.derivative(self, polynomial: [u32]) -> List<u32> {
   spec m = @model()
   claim every power: Int {

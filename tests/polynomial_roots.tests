@@ -37,7 +37,6 @@ test "every element is a root of x^size - x" {
 }
 
 test "x^4095 + 1 has every nonzero element of GF(2^12) as a root, once and in order" {
-  set_time_limit(120s)
   expect roots_of(2, 12, [1] + List.filled(4094, 0) + [1]) == List.filled_by(4095, n => (n + 1, 1))
 }
 
