@@ -347,8 +347,8 @@ internal fn PolynomialRing.power_mod(
 ) -> List<u32> {
   require exponent >= 1
 
-  var power: List<u32> = [1]
-  for place in reverse 0..exponent.bit_width() {
+  var power = @divide(base, modulus).1
+  for place in reverse 0..exponent.bit_width() - 1 {
     power = @divide(@multiply(power, power), modulus).1
     if (exponent >> place) & 1 == 1 { power = @divide(@multiply(power, base), modulus).1 }
   }
