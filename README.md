@@ -132,7 +132,7 @@ That's only for fields of one size. A map from a smaller field sends x to the sm
 
 A `Polynomial` has integer coefficients, which a field reads modulo its prime. Make one with `Polynomial.new(coefficients)` or `Polynomial.from_bits(bits)`, and read it with `coefficients`, `degree()` and `at(element)`.
 
-Two fields are the same if they have the same prime, modulus and generator. Choosing a generator changes no element's number, sum or product, nor the modulus. The modulus that the package finds is the first primitive one, such as 0x11d for GF(2^8). It isn't always the Conway polynomial that GAP and Sage use, so pass theirs if you exchange numbers with them. A field can't be a `const`, so build it once and pass it around.
+Two fields are the same if they have the same prime, modulus and generator. Choosing a generator changes no element's number, sum or product, nor the modulus. The modulus that the package finds is the first primitive one, such as 0x11d for GF(2^8). It isn't always the Conway polynomial that GAP and Sage use, so pass theirs if you exchange numbers with them. A field can't be a `const`, so build it once for each core, and pass it around there. Sharing one among cores is slow, as the times below show.
 
 ## Speed
 These are rough times from bench/main.stet. They depend on the operands, so don't use this package for secrets.
@@ -145,7 +145,15 @@ These are rough times from bench/main.stet. They depend on the operands, so don'
 | GF(2^31) | 0.3 ms | 33 ns | 150 ns | 1.8 µs | 4 ms |
 | GF(3^20) | 7 ms | 700 ns | 32 µs | 300 µs | 1 ms |
 
-The slowest logs are in GF(5^13), at 10 to 20 ms. In bench/encoder.stet, a Reed-Solomon (255, 223) encoder that works on elements takes about 1.4 s for 45,000 blocks.
+The slowest logs are in GF(5^13), at 10 to 20 ms.
+
+**Build a field for each core.** Every element holds a counted reference to its field, so cores that share a field fight over the count. Make each core's elements and polynomials from its own field too. Fields that are built alike are the same field, so the cores' results still combine, with no map. bench/encoder.stet is a Reed-Solomon (255, 223) encoder that works on elements, and bench/cores.stet times it for 45,000 blocks:
+
+| Cores | Fields | Time |
+|-|-|-:|
+| One | One | 2.1 s |
+| Four | One, shared | 3.7 s |
+| Four | One each | 0.8 s |
 
 In bench/large_polynomials.stet, factoring x^1023 + 1 over GF(2) takes 0.1 s, finding 200 roots over GF(2^32) takes 0.3 s, and passing through 2,000 points over GF(2^16) takes 0.2 s. There's no limit on degree, so limit one that comes from outside. Products, divisions, roots and points take time that grows as its square, and factoring up to its cube. Factoring a random polynomial takes about 3 s at degree 1,000 over GF(2), and 6 s at degree 200 over GF(2^32). The slowest field is GF(3^20), where 200 roots take 8 s.
 

@@ -15,19 +15,25 @@ fn divide(edit block: List<Element>, divisor: [Element]) {
   }
 }
 
-fn main() {
-  field = Field.new(2, 8)
+// Encodes random messages, and returns the sum of their check bytes.
+pub fn encode(field: Field, block_count: Int, seed: Int) -> Int {
   roots = List.filled_by(block_size - message_size, i => field.generator().power(i))
   divisor = FieldPolynomial.from_roots(field, roots).coefficients().reversed()
 
-  var rng = random.new(1), checksum = 0
-  start = Clock.monotonic()
-  for _ in 0..45_000 {
+  var rng = random.new(seed), checksum = 0
+  for _ in 0..block_count {
     var block = List.filled_by(message_size, _ => field.element(rng.below(256)))
     block.grow_to(block_size, field.zero())
     divide(edit block, divisor)
     checksum += block[message_size..].sum(check => check.number())
   }
 
+  checksum
+}
+
+fn main() {
+  field = Field.new(2, 8)
+  start = Clock.monotonic()
+  checksum = encode(field, 45_000, 1)
   Console.print("45,000 blocks: {Clock.monotonic() - start}  ({checksum})")
 }

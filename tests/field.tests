@@ -1,4 +1,5 @@
 import finitefield { Field, Polynomial }
+import parallel
 import ./plain { Plain }
 
 fn described(prime: Int, degree: Int) -> Text { "{Field.new(prime, degree)}" }
@@ -56,4 +57,15 @@ test "a field with more than 2^32 elements is refused" {
 test "fields that were built alike are the same field" {
   expect Field.new(2, 4) == Field.new(2, 4)
   expect Field.new(2, 4) != Field.new(2, 3) and Field.new(2, 4) != Field.new(3, 4)
+}
+
+test "results combine when each core has built its own field" {
+  field = Field.new(2, 8)
+  numbers: List<Int> = [83, 2, 202, 255]
+  squares = parallel.map(numbers, number => Field.new(2, 8).element(number).power(2))
+  var sum = field.zero()
+  for square in squares { sum = sum.plus(square) }
+
+  // In characteristic 2, a sum of squares is the square of the sum.
+  expect sum == field.element(83 ^ 2 ^ 202 ^ 255).power(2)
 }
