@@ -1,9 +1,7 @@
 # Notes
 
 ## Open questions about the spec
-- What should happen if the chosen generator is an element whose powers don't reach every nonzero
-  one, such as 0, 1 or 2 in GF(7)? The ticket only refuses a number that no element has. Accepting
-  such an element would break rule 4, so it's refused too, with its number.
+None.
 
 ## Rules that must always hold
 1. Every nonzero element times its inverse is exactly one, and zero has no inverse.

@@ -161,6 +161,8 @@ A product is quick in either order if one side has few nonzero terms. In bench/s
 
 `roots` tries every element when a polynomial has enough different roots to make that the quicker way. In bench/many_roots.stet, the roots of x^16383 + 1 over GF(2^14) take about 1 s, and 16,000 roots in GF(2^16) take 7 s. Calling `at` on every element takes about twice as long as either.
 
+Factoring is slow at such lengths: x^16383 + 1 over GF(2) takes 30 to 40 s. Minimal polynomials are the quick way to its factors. Those of x^(2^m - 1) + 1 are the different answers that `minimal_polynomial()` gives for the nonzero elements of GF(2^m), and for m = 14 finding all 1,181 takes 0.1 s.
+
 ## What's proved, checked and tested
 **Proved,** for every call that ends without a panic. That a call ends, and doesn't panic, is only tested. Tables, the generator, logs, and inverses in large extension fields also rely on the run-time checks that are listed next.
 
