@@ -77,7 +77,6 @@ proof fn terms_change_sides(m: Model, a: [u32], lowest: Int, b: [u32], power: In
 
   if lowest > power {
     higher_terms_add_nothing(m, a, lowest, b, power)
-    prove of_b == product_term(m, b, 0, a, power)
     plus_zero(m, of_b)
   } else {
     times_zero(m, term(b, power - lowest))
@@ -87,6 +86,8 @@ proof fn terms_change_sides(m: Model, a: [u32], lowest: Int, b: [u32], power: In
     of_a = product_term(m, a, lowest + 1, b, power)
     terms_change_sides(m, a, lowest + 1, b, power)
     product_commutes(m, term(b, power - lowest), term(a, lowest))
+
+    // The same product of two terms leaves one sum and joins the other.
     prove product_term(m, a, lowest, b, power) == m.sum(of_a, moved)
     prove product_term(m, b, power - lowest, a, power) == m.sum(of_b, moved)
     sum_associates(m, of_a, moved, of_b)
