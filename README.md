@@ -145,7 +145,7 @@ These are rough times from bench/main.stet. They depend on the operands, so don'
 | GF(2^31) | 0.3 ms | 33 ns | 150 ns | 1.8 µs | 4 ms |
 | GF(3^20) | 7 ms | 700 ns | 32 µs | 300 µs | 1 ms |
 
-The slowest logs are in GF(5^13), at 10 to 20 ms.
+The slowest logs are in GF(5^13), at 10 to 20 ms. The slowest map to find between fields of one size is in GF(3^20), at 80 ms.
 
 **Build a field for each core.** Every element holds a counted reference to its field, so cores that share a field fight over the count. Make each core's elements and polynomials from its own field too. Fields that are built alike are the same field, so the cores' results still combine, with no map. bench/encoder.stet is a Reed-Solomon (255, 223) encoder that works on elements, and bench/cores.stet times it for 45,000 blocks:
 
