@@ -1,6 +1,6 @@
 import finitefield { Field, Polynomial }
 import parallel
-import ./plain { Plain }
+import ../plain { Plain }
 
 fn described(prime: Int, degree: Int) -> Text { "{Field.new(prime, degree)}" }
 

@@ -1,5 +1,5 @@
 import finitefield { DifferentFields, Field, FieldPolynomial, Polynomial }
-import ./samples { elements, field_of_any_size, lookalike_fields, numbers_of, over }
+import ../samples { elements, field_of_any_size, lookalike_fields, numbers_of, over }
 
 test "coefficients start with the constant term, and leading zeros are dropped" {
   field = Field.new(2, 2)

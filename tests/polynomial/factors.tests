@@ -1,7 +1,7 @@
 import finitefield { Embedding, Factor, Field, FieldPolynomial, ZeroPolynomial }
 import random
-import ./plain_polynomials as plain
-import ./samples { drawn_element, drawn_field, field_of_any_size, numbers_of, over }
+import ../plain_polynomials as plain
+import ../samples { drawn_element, drawn_field, field_of_any_size, numbers_of, over }
 
 fn factored(prime: Int, degree: Int, numbers: [Int]) -> Text {
   (leading, factors) = over(Field.new(prime, degree), numbers).factors()

@@ -1,7 +1,7 @@
 import finitefield { DifferentFields, Field, FieldPolynomial }
 import random
-import ./plain_polynomials as plain
-import ./samples {
+import ../plain_polynomials as plain
+import ../samples {
   drawn_element, drawn_field, drawn_polynomial, field_of_any_size, lookalike_fields, over,
   small_field,
 }

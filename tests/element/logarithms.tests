@@ -1,6 +1,6 @@
 import finitefield { DifferentFields, Element, Field }
 import random
-import ./samples {
+import ../samples {
   drawn_element, drawn_field, field_of_any_size, model_of, nonzero_elements, small_field,
 }
 

@@ -2,7 +2,7 @@
 
 import finitefield { Element, Embedding, Field, Polynomial }
 import random
-import ./samples {
+import ../samples {
   drawn_element, drawn_field, every_field, field_modulo, field_with_drawn_modulus, over,
   with_drawn_generator, with_generator,
 }

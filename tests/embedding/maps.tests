@@ -1,6 +1,6 @@
 import finitefield { DifferentFields, Element, Embedding, Field, NotASubfield, Polynomial }
 import random
-import ./samples {
+import ../samples {
   drawn_element, drawn_field, every_field, field_modulo, field_of_any_size,
   field_with_drawn_modulus, nonzero_elements, small_field,
 }

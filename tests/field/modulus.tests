@@ -1,6 +1,6 @@
 import finitefield { DifferentFields, Field, Polynomial }
-import ./plain
-import ./samples { every_field, field_modulo }
+import ../plain
+import ../samples { every_field, field_modulo }
 
 test "the field of AES has its own products and generator" {
   aes = Field.new(2, 8, Polynomial.from_bits(0x11b))

@@ -1,5 +1,5 @@
 import finitefield { DifferentFields, DivisionByZero, Field }
-import ./samples { field_of_any_size, model_of, nonzero_elements, small_field }
+import ../samples { field_of_any_size, model_of, nonzero_elements, small_field }
 
 test "every nonzero element of a small field has an inverse in the plain model" {
   field = small_field()

@@ -1,6 +1,8 @@
 import finitefield { DifferentFields, Embedding, Field }
 import random
-import ./samples { drawn_field, drawn_polynomial, field_with_drawn_modulus, lookalike_fields, over }
+import ../samples {
+  drawn_field, drawn_polynomial, field_with_drawn_modulus, lookalike_fields, over,
+}
 
 test "a polynomial gains roots in a larger field, and comes back" {
   map = Embedding.new(Field.new(2, 2), Field.new(2, 4))

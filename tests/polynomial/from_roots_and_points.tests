@@ -1,7 +1,7 @@
 import finitefield { DifferentFields, Element, Field, FieldPolynomial, RepeatedX }
 import random
-import ./plain_polynomials as plain
-import ./samples {
+import ../plain_polynomials as plain
+import ../samples {
   drawn_element, drawn_field, drawn_polynomial, elements, lookalike_fields, numbers_of, over,
   small_field,
 }

@@ -1,6 +1,6 @@
 import finitefield { DifferentFields, Element, Field, OutOfRange }
-import ./plain { Plain }
-import ./samples { field_of_any_size, model_of, nonzero_elements, small_field }
+import ../plain { Plain }
+import ../samples { field_of_any_size, model_of, nonzero_elements, small_field }
 
 fn expect_plain_answers(model: Plain, a: Element, b: Element) {
   expect a.plus(b).number() == model.add(a.number(), b.number())

@@ -1,6 +1,6 @@
 import finitefield { Element, Field }
 import random
-import ./samples { drawn_element, drawn_field, field_of_any_size, nonzero_elements, small_field }
+import ../samples { drawn_element, drawn_field, field_of_any_size, nonzero_elements, small_field }
 
 test "the roots in a small field are the ones that a search finds" {
   field = small_field()

@@ -1,6 +1,6 @@
 import finitefield { Element, Field, Polynomial }
-import ./plain
-import ./samples { field_of_any_size, model_of, nonzero_elements, small_field }
+import ../plain
+import ../samples { field_of_any_size, model_of, nonzero_elements, small_field }
 
 // Tries each monic polynomial in turn, in the plain model.
 fn searched_minimal_polynomial(a: Element) -> List<Int> {

@@ -1,7 +1,7 @@
 import finitefield { DifferentFields, DivisionByZero, Field }
 import random
-import ./plain_polynomials as plain
-import ./samples { drawn_field, drawn_polynomial, field_of_any_size, lookalike_fields, over }
+import ../plain_polynomials as plain
+import ../samples { drawn_field, drawn_polynomial, field_of_any_size, lookalike_fields, over }
 
 test "a division over GF(7)" {
   field = Field.new(7)

@@ -1,7 +1,7 @@
 import finitefield { Element, Field, FieldPolynomial, Root, ZeroPolynomial }
 import random
-import ./plain_polynomials as plain
-import ./samples { drawn_element, drawn_field, elements, numbers_of, over, small_field }
+import ../plain_polynomials as plain
+import ../samples { drawn_element, drawn_field, elements, numbers_of, over, small_field }
 
 fn roots_of(prime: Int, degree: Int, numbers: [Int]) -> List<(Int, Int)> {
   over(Field.new(prime, degree), numbers)

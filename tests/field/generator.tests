@@ -1,6 +1,6 @@
 import finitefield { DifferentFields, Embedding, Field, FieldPolynomial, Polynomial }
 import random
-import ./samples {
+import ../samples {
   drawn_element, drawn_field, field_of_any_size, lookalike_fields, model_of, nonzero_elements,
   numbers_of, small_field, with_drawn_generator, with_generator,
 }
