@@ -37,8 +37,10 @@ const large_non_primitive: List<(Int, Int, Int)> = [
   (65_521, 2, 65_504),  // x^2 - 17
 ]
 
-pub fn field_modulo(prime: Int, degree: Int, tail: Int) -> Field {
-  Field.new(prime, degree, Polynomial.new(plain.monic(prime, degree, tail)))
+// The number's digits in base prime are the modulus's coefficients. The leading 1 may be left out,
+// so 0x11b and 0x1b name the same field.
+pub fn field_modulo(prime: Int, degree: Int, number: Int) -> Field {
+  Field.new(prime, degree, Polynomial.new(plain.monic(prime, degree, number)))
 }
 
 // Returns a field for each monic polynomial of this degree that's accepted.
@@ -91,6 +93,16 @@ pub fn field_with_drawn_modulus(prime: Int, degree: Int, edit rng: random.Rng) -
   loop {
     return field_modulo(prime, degree, rng.below(1 << 32)) catch :reducible(_) { continue }
   }
+}
+
+pub fn drawn_subfield_degree(field: Field, edit rng: random.Rng) -> Int {
+  degrees = List.filled_by(field.degree(), n => n + 1).filter(n => field.degree() % n == 0)
+  degrees[rng.below(degrees.size)]
+}
+
+pub fn drawn_subfield(field: Field, edit rng: random.Rng) -> Field {
+  degree = drawn_subfield_degree(field, edit rng)
+  field_with_drawn_modulus(field.prime(), degree, edit rng)
 }
 
 pub fn with_generator(field: Field, generator: Int) -> Field {

@@ -1,36 +1,10 @@
-import finitefield { DifferentFields, Element, Embedding, Field, NotASubfield, Polynomial }
+import finitefield { DifferentFields, Embedding, Field, NotASubfield, Polynomial }
 import random
 import ../samples {
-  drawn_element, drawn_field, every_field, field_modulo, field_of_any_size,
-  field_with_drawn_modulus, nonzero_elements, small_field,
+  drawn_element, drawn_field, drawn_subfield, every_field, field_modulo, field_of_any_size,
+  nonzero_elements, small_field,
 }
-
-fn small_embedding() -> Embedding {
-  (prime, degree, multiple) =
-    each((2, 1, 3), (7, 1, 2), (2, 2, 4), (2, 3, 6), (2, 4, 8), (3, 2, 4), (5, 2, 2))
-  Embedding.new(Field.new(prime, degree), Field.new(prime, multiple))
-}
-
-fn large_embedding() -> Embedding {
-  (source, target) = match each(0..8) {
-    0 => (Field.new(2, 8), Field.new(2, 32))
-    1 => (Field.new(2, 32, Polynomial.from_bits(0x1_04c1_1db7)), Field.new(2, 32))
-    2 => (Field.new(3, 5), Field.new(3, 20))
-    3 => (Field.new(65_521), Field.new(65_521, 2))
-    4 => (Field.new(65_521, 2, Polynomial.new([-17, 0, 1])), Field.new(65_521, 2))
-    5 => (Field.new(3, 4), field_modulo(3, 20, 34))
-    6 => (Field.new(2, 6), field_modulo(2, 18, 0x201))
-    else => (Field.new(4_294_967_291, 1, Polynomial.new([0, 1])), Field.new(4_294_967_291))
-  }
-
-  Embedding.new(source, target)
-}
-
-fn expect_arithmetic_kept(map: Embedding, a: Element, b: Element) {
-  expect map.apply(a.plus(b)) == map.apply(a).plus(map.apply(b))
-  expect map.apply(a.times(b)) == map.apply(a).times(map.apply(b))
-  expect (map.apply(a) == map.apply(b)) == (a == b)
-}
+import ./helpers { expect_arithmetic_kept, expect_joined, large_embedding, small_embedding }
 
 test "a map between small fields keeps every sum and product" {
   map = small_embedding()
@@ -61,11 +35,6 @@ test "a map keeps sums and products, and can be undone and joined, under any mod
   b = drawn_element(top, edit rng)
   expect (map.preimage(b) is not none) == (b.power(middle.size()) == b)
   _ = expect_joined(drawn_subfield(middle, edit rng), middle, top)
-}
-
-fn drawn_subfield(field: Field, edit rng: random.Rng) -> Field {
-  degrees = List.filled_by(field.degree(), n => n + 1).filter(n => field.degree() % n == 0)
-  field_with_drawn_modulus(field.prime(), degrees[rng.below(degrees.size)], edit rng)
 }
 
 test "x goes to the smallest root of the modulus" {
@@ -137,24 +106,6 @@ test "maps that don't meet are refused, with the two ends that should have" {
   expect first.then(next) fails DifferentFields { expected, found }
     and expected == next.source
     and found == first.target
-}
-
-// Returns whether the joined map differs from the one that's found directly.
-fn expect_joined(bottom: Field, middle: Field, top: Field) -> Bool {
-  first = Embedding.new(bottom, middle)
-  second = Embedding.new(middle, top)
-  both = first.then(second)
-  elements = if bottom.size() <= 256 {
-    bottom.elements().list()
-  } else {
-    nonzero_elements(bottom, 8)
-  }
-
-  expect elements.all(a => both.apply(a) == second.apply(first.apply(a)))
-  expect elements.all(a => both.preimage(both.apply(a)) == a)
-
-  direct = Embedding.new(bottom, top)
-  elements.any(a => both.apply(a) != direct.apply(a))
 }
 
 test "a joined map does what its two parts do" {

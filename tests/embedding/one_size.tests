@@ -6,15 +6,11 @@ import ../samples {
   drawn_element, drawn_field, every_field, field_modulo, field_with_drawn_modulus, over,
   with_drawn_generator, with_generator,
 }
-
-// Each field is named by the number of its modulus, which includes the leading term.
-fn named(prime: Int, degree: Int, modulus: Int) -> Field {
-  field_modulo(prime, degree, modulus - prime.pow(degree))
-}
+import ./helpers { expect_arithmetic_kept }
 
 // Returns where the number goes, and where the map that's found for the way back takes that.
 fn there_and_back(prime: Int, degree: Int, home: Int, away: Int, number: Int) -> (Int, Int) {
-  (source, target) = (named(prime, degree, home), named(prime, degree, away))
+  (source, target) = (field_modulo(prime, degree, home), field_modulo(prime, degree, away))
   image = Embedding.new(source, target).apply(source.element(number))
   (image.number(), Embedding.new(target, source).apply(image).number())
 }
@@ -33,21 +29,21 @@ test there_and_back {
 }
 
 test "every byte comes home from modulo 0x187, under either generator" {
-  aes = named(2, 8, 0x11b)
-  ccsds = with_generator(named(2, 8, 0x187), each(2, 173))
+  aes = field_modulo(2, 8, 0x11b)
+  ccsds = with_generator(field_modulo(2, 8, 0x187), each(2, 173))
   (there, back) = (Embedding.new(aes, ccsds), Embedding.new(ccsds, aes))
   expect aes.elements().all(a => back.apply(there.apply(a)) == a)
   expect there.apply_to_polynomial(over(aes, [83, 2, 1])) == over(ccsds, [13, 203, 1])
 }
 
 test "a map that only changes the generator keeps every number" {
-  field = named(2, 8, 0x187)
+  field = field_modulo(2, 8, 0x187)
   map = Embedding.new(field, with_generator(field, 173))
   expect field.elements().all(a => map.apply(a).number() == a.number())
 }
 
 test "a map from a smaller field doesn't go by the standard field" {
-  (source, target) = (Field.new(2, 4), named(2, 8, 0x11b))
+  (source, target) = (Field.new(2, 4), field_modulo(2, 8, 0x11b))
   expect Embedding.new(source, target).apply(source.element(2)).number() == 92
 }
 
@@ -79,9 +75,7 @@ test "a map between fields of one size keeps sums and products" (seed: Int) {
   source = drawn_field(edit rng)
   map = Embedding.new(source, drawn_peer(source, edit rng))
   (a, b) = (drawn_element(source, edit rng), drawn_element(source, edit rng))
-  expect map.apply(a.plus(b)) == map.apply(a).plus(map.apply(b))
-  expect map.apply(a.times(b)) == map.apply(a).times(map.apply(b))
-  expect (map.apply(a) == map.apply(b)) == (a == b)
+  expect_arithmetic_kept(map, a, b)
 }
 
 // Returns each element's image in the standard field, by number. This uses no map.

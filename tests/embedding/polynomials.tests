@@ -1,8 +1,6 @@
 import finitefield { DifferentFields, Embedding, Field }
 import random
-import ../samples {
-  drawn_field, drawn_polynomial, field_with_drawn_modulus, lookalike_fields, over,
-}
+import ../samples { drawn_field, drawn_polynomial, drawn_subfield, lookalike_fields, over }
 
 test "a polynomial gains roots in a larger field, and comes back" {
   map = Embedding.new(Field.new(2, 2), Field.new(2, 4))
@@ -31,8 +29,7 @@ test "zero changes its field too" {
 test "a map carries each coefficient there and back, under any moduli" (seed: Int) {
   var rng = random.new(seed)
   target = drawn_field(edit rng)
-  degrees = List.filled_by(target.degree(), i => i + 1).filter(d => target.degree() % d == 0)
-  source = field_with_drawn_modulus(target.prime(), try rng.choice(degrees), edit rng)
+  source = drawn_subfield(target, edit rng)
   map = Embedding.new(source, target)
   polynomial = drawn_polynomial(source, 8, edit rng)
   image = map.apply_to_polynomial(polynomial)

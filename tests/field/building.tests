@@ -1,4 +1,4 @@
-import finitefield { Field, Polynomial }
+import finitefield { Field }
 import parallel
 import ../plain { Plain }
 

@@ -1,6 +1,6 @@
 import finitefield { DifferentFields, Field, FieldPolynomial }
 import random
-import ../plain_polynomials as plain
+import ../plain_polynomials
 import ../samples {
   drawn_element, drawn_field, drawn_polynomial, field_of_any_size, lookalike_fields, over,
   small_field,
@@ -10,14 +10,14 @@ fn expect_plain_answers(field: Field, edit rng: random.Rng) {
   a = drawn_polynomial(field, 9, edit rng)
   b = drawn_polynomial(field, 9, edit rng)
   x = drawn_element(field, edit rng)
-  expect a.plus(b) == plain.sum(a, b)
-  expect plain.sum(a.minus(b), b) == a
+  expect a.plus(b) == plain_polynomials.sum(a, b)
+  expect plain_polynomials.sum(a.minus(b), b) == a
   expect a.minus(a) == over(field, [])
-  expect a.times(b) == plain.product(a, b)
-  expect a.scaled_by(x) == plain.product(a, FieldPolynomial.new(field, [x]))
+  expect a.times(b) == plain_polynomials.product(a, b)
+  expect a.scaled_by(x) == plain_polynomials.product(a, FieldPolynomial.new(field, [x]))
   expect a.scaled_by(field.zero()) == over(field, [])
-  expect a.at(x) == plain.value(a, x)
-  expect a.derivative() == plain.derivative(a)
+  expect a.at(x) == plain_polynomials.value(a, x)
+  expect a.derivative() == plain_polynomials.derivative(a)
 }
 
 test "arithmetic agrees with the plain model in each kind of field" {
@@ -42,7 +42,7 @@ test "a product with a sparse polynomial is the plain one in either order" (seed
   field = drawn_field(edit rng)
   for _ in 0..rng.below(4) { numbers[rng.below(numbers.size)] = rng.below(field.size()) }
   (sparse, other) = (over(field, numbers), drawn_polynomial(field, 30, edit rng))
-  product = plain.product(sparse, other)
+  product = plain_polynomials.product(sparse, other)
   expect sparse.times(other) == product and other.times(sparse) == product
 }
 

@@ -1,6 +1,6 @@
 import finitefield { DifferentFields, DivisionByZero, Field }
 import random
-import ../plain_polynomials as plain
+import ../plain_polynomials
 import ../samples { drawn_field, drawn_polynomial, field_of_any_size, lookalike_fields, over }
 
 test "a division over GF(7)" {
@@ -37,19 +37,22 @@ test "every small pair has the divisor, multiple and inverse that a search finds
   field = Field.new(prime, degree)
   zero = over(field, [])
   one = over(field, [1])
-  all = plain.all_below(field, limit)
-  monics = plain.all_below(field, 2 * limit - 1).filter(a => plain.is_monic(a))
+  all = plain_polynomials.all_below(field, limit)
+  monics =
+    plain_polynomials.all_below(field, 2 * limit - 1).filter(a => plain_polynomials.is_monic(a))
   for a in all {
-    divisors = monics.filter(d => plain.divides(d, a))
-    multiples = if a.is_zero() { [] } else { monics.filter(m => plain.divides(a, m)) }
+    divisors = monics.filter(d => plain_polynomials.divides(d, a))
+    multiples = if a.is_zero() { [] } else { monics.filter(m => plain_polynomials.divides(a, m)) }
     for b in all {
-      greatest = try divisors.last_where(d => plain.divides(d, b))
+      greatest = try divisors.last_where(d => plain_polynomials.divides(d, b))
       expect a.gcd(b) == if a.is_zero() and b.is_zero() { zero } else { greatest }
       expect a.lcm(b)
-        == (multiples.first_where(m => not b.is_zero() and plain.divides(b, m)) else zero)
+        == (multiples.first_where(m => not b.is_zero() and plain_polynomials.divides(b, m))
+          else zero)
       if b.is_zero() { continue }
       expect a.inverse_mod(b) == all.first_where(inverse => {
-        plain.remainder(plain.product(a, inverse), b) == plain.remainder(one, b)
+        plain_polynomials.remainder(plain_polynomials.product(a, inverse), b)
+          == plain_polynomials.remainder(one, b)
       })
     }
   }
@@ -63,11 +66,13 @@ fn expect_division_laws(field: Field, edit rng: random.Rng) {
 
   dividend = drawn_polynomial(field, 14, edit rng)
   (quotient, remainder) = dividend.divided_by(b)
-  expect plain.sum(plain.product(quotient, b), remainder) == dividend
+  expect plain_polynomials.sum(plain_polynomials.product(quotient, b), remainder) == dividend
   expect remainder.degree() < b.degree()
 
   gcd = a.gcd(b)
-  expect plain.is_monic(gcd) and plain.divides(gcd, a) and plain.divides(gcd, b)
+  expect plain_polynomials.is_monic(gcd)
+    and plain_polynomials.divides(gcd, a)
+    and plain_polynomials.divides(gcd, b)
   expect (a.inverse_mod(b) is none) == (gcd.degree() > 0)
 
   // What's left of the two has an inverse, so they share nothing more.
@@ -75,11 +80,16 @@ fn expect_division_laws(field: Field, edit rng: random.Rng) {
   modulus = b.divided_by(gcd).0
   inverse = left.inverse_mod(modulus) else panic("the gcd should be the greatest")
   expect inverse.degree() < modulus.degree()
-  expect plain.divides(modulus, plain.product(left, inverse).minus(over(field, [1])))
+  expect plain_polynomials.divides(
+    modulus,
+    plain_polynomials.product(left, inverse).minus(over(field, [1])),
+  )
 
   if a.is_zero() { return }
   lcm = a.lcm(b)
-  expect plain.is_monic(lcm) and plain.divides(a, lcm) and plain.divides(b, lcm)
+  expect plain_polynomials.is_monic(lcm)
+    and plain_polynomials.divides(a, lcm)
+    and plain_polynomials.divides(b, lcm)
   expect lcm.degree() == a.degree() + b.degree() - gcd.degree()
 }
 

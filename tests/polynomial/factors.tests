@@ -1,7 +1,9 @@
 import finitefield { Embedding, Factor, Field, FieldPolynomial, ZeroPolynomial }
 import random
-import ../plain_polynomials as plain
-import ../samples { drawn_element, drawn_field, field_of_any_size, numbers_of, over }
+import ../plain_polynomials
+import ../samples {
+  drawn_element, drawn_field, drawn_subfield_degree, field_of_any_size, numbers_of, over,
+}
 
 fn factored(prime: Int, degree: Int, numbers: [Int]) -> Text {
   (leading, factors) = over(Field.new(prime, degree), numbers).factors()
@@ -23,13 +25,16 @@ expect factored(2, 2, []) fails ZeroPolynomial {}
 test "every small polynomial has the factors that trial division finds" {
   (prime, degree, limit) = each((2, 1, 8), (3, 1, 5), (2, 2, 4), (5, 1, 4))
   field = Field.new(prime, degree)
-  irreducibles = plain.irreducibles_below(field, limit)
-  for a in plain.all_below(field, limit)[1..] {
+  irreducibles = plain_polynomials.irreducibles_below(field, limit)
+  for a in plain_polynomials.all_below(field, limit)[1..] {
     (leading, factors) = a.factors()
-    expect plain.multiplied_out(leading, factors) == a
+    expect plain_polynomials.multiplied_out(leading, factors) == a
     expect factors
       == irreducibles
-        .map(polynomial => Factor { polynomial, multiplicity: plain.multiplicity(polynomial, a) })
+        .map(polynomial => Factor {
+          polynomial,
+          multiplicity: plain_polynomials.multiplicity(polynomial, a),
+        })
         .filter(factor => factor.multiplicity > 0)
   }
 }
@@ -41,14 +46,13 @@ fn expect_found_again(field: Field, irreducibles: [FieldPolynomial], edit rng: r
     .map(polynomial => Factor { polynomial, multiplicity: 1 + rng.below(4) })
 
   leading = field.element(1 + rng.below(field.size() - 1))
-  expect plain.multiplied_out(leading, factors).factors() == (leading, factors)
+  expect plain_polynomials.multiplied_out(leading, factors).factors() == (leading, factors)
 }
 
 test "minimal polynomials are found again in their product" (seed: Int) {
   var rng = random.new(seed)
   top = drawn_field(edit rng)
-  degrees = List.filled_by(top.degree(), i => i + 1).filter(d => top.degree() % d == 0)
-  field = Field.new(top.prime(), try rng.choice(degrees))
+  field = Field.new(top.prime(), drawn_subfield_degree(top, edit rng))
   map = Embedding.new(field, top)
   var irreducibles = List<FieldPolynomial>()
   for _ in 0..rng.below(5) {

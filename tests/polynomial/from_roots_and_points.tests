@@ -1,6 +1,6 @@
 import finitefield { DifferentFields, Element, Field, FieldPolynomial, RepeatedX }
 import random
-import ../plain_polynomials as plain
+import ../plain_polynomials
 import ../samples {
   drawn_element, drawn_field, drawn_polynomial, elements, lookalike_fields, numbers_of, over,
   small_field,
@@ -35,7 +35,8 @@ test "roots give the product of their linear factors" (seed: Int) {
   roots = List.filled_by(rng.below(9), _ => drawn_element(field, edit rng))
   var product = over(field, [1])
   for root in roots {
-    product = plain.product(product, FieldPolynomial.new(field, [root.negated(), field.one()]))
+    product =
+      plain_polynomials.product(product, FieldPolynomial.new(field, [root.negated(), field.one()]))
   }
 
   expect FieldPolynomial.from_roots(field, roots) == product
@@ -63,7 +64,7 @@ test "the first x to repeat is refused, whether or not its points agree" {
 
 // Only one polynomial of a degree below the number of points passes through them all.
 fn expect_found_again(polynomial: FieldPolynomial, xs: [Element]) {
-  points = xs.map(x => (x, plain.value(polynomial, x)))
+  points = xs.map(x => (x, plain_polynomials.value(polynomial, x)))
   expect FieldPolynomial.from_points(polynomial.field, points) == polynomial
 }
 

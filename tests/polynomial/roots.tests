@@ -1,6 +1,6 @@
 import finitefield { Element, Field, FieldPolynomial, Root, ZeroPolynomial }
 import random
-import ../plain_polynomials as plain
+import ../plain_polynomials
 import ../samples { drawn_element, drawn_field, elements, numbers_of, over, small_field }
 
 fn roots_of(prime: Int, degree: Int, numbers: [Int]) -> List<(Int, Int)> {
@@ -22,11 +22,12 @@ expect roots_of(2, 2, []) fails ZeroPolynomial {}
 test "every small polynomial has the roots that a search finds" {
   (prime, degree, limit) = each((2, 1, 8), (3, 1, 6), (2, 2, 4), (7, 1, 4), (3, 2, 3))
   field = Field.new(prime, degree)
-  for a in plain.all_below(field, limit)[1..] {
-    expect a.roots() == field.elements().filter(x => plain.value(a, x).is_zero()).map(element => {
-      linear = FieldPolynomial.new(field, [element.negated(), field.one()])
-      Root { element, multiplicity: plain.multiplicity(linear, a) }
-    })
+  for a in plain_polynomials.all_below(field, limit)[1..] {
+    expect a.roots()
+      == field.elements().filter(x => plain_polynomials.value(a, x).is_zero()).map(element => {
+        linear = FieldPolynomial.new(field, [element.negated(), field.one()])
+        Root { element, multiplicity: plain_polynomials.multiplicity(linear, a) }
+      })
   }
 }
 
