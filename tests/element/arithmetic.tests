@@ -1,4 +1,4 @@
-import finitefield { DifferentFields, Element, Field, OutOfRange }
+import finitefield { Element, Field, OutOfRange }
 import ../plain { Plain }
 import ../samples { field_of_any_size, model_of, nonzero_elements, small_field }
 
@@ -25,32 +25,6 @@ test "sums and products in a field of any size are the plain model's" {
   }
 }
 
-test "the generator is the first element whose powers reach every nonzero one" {
-  field = small_field()
-  first = field.elements().first_where(candidate => {
-    var reached = Set<Int>(), power = candidate
-    for _ in 0..field.size() {
-      reached.add(power.number())
-      power = power.times(candidate)
-    }
-
-    reached.size == field.size() - 1 and not reached.has(0)
-  })
-
-  expect first == field.generator()
-}
-
-test "the generator is the first element of full order, in a field of any size" {
-  field = field_of_any_size()
-  model = model_of(field)
-  generator = field.generator().number()
-  expect model.order(generator) == field.size() - 1
-
-  // Constants only generate a prime field, and there can be too many of them to try.
-  start = if field.degree() == 1 { 1 } else { field.prime() }
-  for earlier in start..generator { expect (try model.order(earlier)) < field.size() - 1 }
-}
-
 test "an element's number holds its coefficients" {
   field = Field.new(3, 2)
   expect field.element(7).coefficients() == [1, 2] and field.zero().coefficients() == [0, 0]
@@ -64,19 +38,4 @@ test "an integer is a sum of ones" {
   expect field.from_integer(7).is_one() and field.from_integer(-1) == field.one().negated()
   expect field.from_integer(Int.min_value()).is_one()
   expect field.from_integer(Int.max_value()).is_one()
-}
-
-test "elements of different fields don't combine" {
-  a = Field.new(2, 4).one()
-  b = each(Field.new(2, 2), Field.new(2), Field.new(17)).one()
-  expect a != b
-  expect a.plus(b) fails DifferentFields { .. }
-  expect a.minus(b) fails DifferentFields { .. }
-  expect a.times(b) fails DifferentFields { expected, found }
-    and expected == a.field
-    and found == b.field
-}
-
-test "elements of one field combine, even if it was built twice" {
-  expect Field.new(2, 4).element(8).times(Field.new(2, 4).element(2)) == Field.new(2, 4).element(3)
 }

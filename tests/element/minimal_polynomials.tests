@@ -46,12 +46,3 @@ test "an element is a root of its minimal polynomial, in a field of any size" {
     expect polynomial.coefficients.all(coefficient => 0 <= coefficient < field.prime())
   }
 }
-
-test "a polynomial's coefficients are read modulo the prime" {
-  x = Field.new(7).element(3)
-  expect Polynomial.new([-1, 8, 2]).at(x).number() == 6
-  expect Polynomial.new([]).at(x).is_zero()
-
-  // In GF(3^2), the coefficient 7 is one, and isn't the element whose number is 7.
-  expect Polynomial.new([7]).at(Field.new(3, 2).zero()).is_one()
-}

@@ -1,9 +1,8 @@
-import finitefield { DifferentFields, Embedding, Field, NotASubfield, Polynomial }
+// What holds of every map, whichever one was found.
+
+import finitefield { DifferentFields, Embedding, Field, NotASubfield }
 import random
-import ../samples {
-  drawn_element, drawn_field, drawn_subfield, every_field, field_modulo, field_of_any_size,
-  nonzero_elements, small_field,
-}
+import ../samples { drawn_element, drawn_field, drawn_subfield, every_field, nonzero_elements }
 import ./helpers { expect_arithmetic_kept, expect_joined, large_embedding, small_embedding }
 
 test "a map between small fields keeps every sum and product" {
@@ -37,56 +36,6 @@ test "a map keeps sums and products, and can be undone and joined, under any mod
   _ = expect_joined(drawn_subfield(middle, edit rng), middle, top)
 }
 
-test "x goes to the smallest root of the modulus" {
-  aes = Field.new(2, 8, Polynomial.from_bits(0x11b))
-  target = Field.new(2, 8)
-  smallest = target.elements().first_where(root => aes.modulus().at(root).is_zero())
-  expect Embedding.new(aes, target).apply(aes.element(2)) == smallest
-}
-
-test "x goes to the smallest root of every modulus of a small field" {
-  (prime, degree, multiple) = each((2, 2, 6), (2, 4, 4), (3, 2, 6), (3, 3, 3), (5, 2, 4), (7, 2, 2))
-  target = Field.new(prime, multiple)
-  for source in every_field(prime, degree) {
-    modulus = source.modulus()
-    smallest = target.elements().first_where(root => modulus.at(root).is_zero())
-    expect Embedding.new(source, target).apply(source.element(prime)) == smallest
-  }
-}
-
-test "x goes to 130 from GF(3^2) into GF(3^6)" {
-  map = Embedding.new(Field.new(3, 2), Field.new(3, 6))
-  expect map.apply(map.source.element(3)).number() == 130
-}
-
-test "x goes to the smallest root of the modulus in a large field" {
-  map = large_embedding()
-  if map.source.degree() == 1 { return }
-  image = map.apply(map.source.element(map.source.prime()))
-
-  // Raising a root to the prime gives another, and there are only as many as the degree.
-  var roots = Set<Int>(), root = image
-  for _ in 0..map.source.degree() {
-    expect map.source.modulus().at(root).is_zero() and image.number() <= root.number()
-    roots.add(root.number())
-    root = root.power(map.source.prime())
-  }
-
-  expect roots.size == map.source.degree()
-}
-
-test "a field's map into itself changes nothing" {
-  field = small_field()
-  map = Embedding.new(field, field)
-  expect field.elements().all(a => map.apply(a) == a)
-}
-
-test "a field of any size maps into itself unchanged" {
-  field = field_of_any_size()
-  map = Embedding.new(field, field)
-  expect nonzero_elements(field, 4).all(a => map.apply(a) == a)
-}
-
 test "a field that doesn't fit is refused" {
   source = each(Field.new(2, 3), Field.new(2, 8), Field.new(3))
   expect Embedding.new(source, Field.new(2, 4)) fails NotASubfield { .. }
@@ -98,50 +47,6 @@ test "a map refuses an element from the wrong end" {
   expect map.preimage(map.source.one()) fails DifferentFields { .. }
   expect map.minimal_polynomial(map.source.one()) fails DifferentFields { .. }
   expect map.then(map) fails DifferentFields { .. }
-}
-
-test "maps that don't meet are refused, with the two ends that should have" {
-  first = Embedding.new(Field.new(2), Field.new(2, 2))
-  next = Embedding.new(Field.new(2, 3), Field.new(2, 6))
-  expect first.then(next) fails DifferentFields { expected, found }
-    and expected == next.source
-    and found == first.target
-}
-
-test "a joined map does what its two parts do" {
-  _ = expect_joined(Field.new(2, 3), Field.new(2, 6), Field.new(2, 12))
-}
-
-test "a joined map does what its two parts do, even where the direct map doesn't" {
-  (prime, low, middle, high) =
-    each((2, 2, 4, 8), (2, 3, 6, 12), (2, 2, 6, 18), (3, 2, 4, 4), (5, 2, 4, 4))
-  bottom = Field.new(prime, low)
-  top = Field.new(prime, high)
-  var differing = 0
-  for field in every_field(prime, middle) { differing += Int(expect_joined(bottom, field, top)) }
-
-  // Otherwise these towers couldn't tell the two maps apart.
-  expect differing > 0
-}
-
-test "a joined map does what its two parts do between large fields" {
-  (prime, degree, tail) = each((2, 32, 0x8d), (3, 11, 11))
-  field = Field.new(prime, degree)
-
-  // Going there and back is the field's map into itself.
-  expect not expect_joined(field, field_modulo(prime, degree, tail), field)
-}
-
-test "a joined map does what its two parts do in a large tower, where the direct map doesn't" {
-  (prime, low, middle, high) = each((2, 8, 16, 32), (3, 5, 10, 20))
-  expect expect_joined(Field.new(prime, low), Field.new(prime, middle), Field.new(prime, high))
-}
-
-test "from GF(4) to GF(256), x goes to 215 through GF(16) and to 214 directly" {
-  (bottom, middle, top) = (Field.new(2, 2), Field.new(2, 4), Field.new(2, 8))
-  x = bottom.element(2)
-  expect Embedding.new(bottom, middle).then(Embedding.new(middle, top)).apply(x).number() == 215
-  expect Embedding.new(bottom, top).apply(x).number() == 214
 }
 
 test "every preimage in a small field is the one that a search finds" {

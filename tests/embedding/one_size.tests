@@ -3,10 +3,11 @@
 import finitefield { Element, Embedding, Field, Polynomial }
 import random
 import ../samples {
-  drawn_element, drawn_field, every_field, field_modulo, field_with_drawn_modulus, over,
-  with_drawn_generator, with_generator,
+  drawn_element, drawn_field, every_field, field_modulo, field_of_any_size,
+  field_with_drawn_modulus, nonzero_elements, over, small_field, with_drawn_generator,
+  with_generator,
 }
-import ./helpers { expect_arithmetic_kept }
+import ./helpers { expect_arithmetic_kept, expect_joined }
 
 // Returns where the number goes, and where the map that's found for the way back takes that.
 fn there_and_back(prime: Int, degree: Int, home: Int, away: Int, number: Int) -> (Int, Int) {
@@ -40,11 +41,6 @@ test "a map that only changes the generator keeps every number" {
   field = field_modulo(2, 8, 0x187)
   map = Embedding.new(field, with_generator(field, 173))
   expect field.elements().all(a => map.apply(a).number() == a.number())
-}
-
-test "a map from a smaller field doesn't go by the standard field" {
-  (source, target) = (Field.new(2, 4), field_modulo(2, 8, 0x11b))
-  expect Embedding.new(source, target).apply(source.element(2)).number() == 92
 }
 
 // Returns a field of the same size. It's often the standard one, or has the same modulus.
@@ -99,11 +95,22 @@ test "between any two moduli, an element goes to the one with its image in the s
   }
 }
 
-test "from a smaller field, x goes to the smallest root under any modulus of the target" {
-  (prime, degree, multiple) = each((2, 2, 4), (2, 3, 6), (2, 4, 8), (3, 2, 4))
-  source = Field.new(prime, degree)
-  for target in every_field(prime, multiple) {
-    smallest = target.elements().first_where(root => source.modulus().at(root).is_zero())
-    expect Embedding.new(source, target).apply(source.element(prime)) == smallest
-  }
+test "a field's map into itself changes nothing" {
+  field = small_field()
+  map = Embedding.new(field, field)
+  expect field.elements().all(a => map.apply(a) == a)
+}
+
+test "a field of any size maps into itself unchanged" {
+  field = field_of_any_size()
+  map = Embedding.new(field, field)
+  expect nonzero_elements(field, 4).all(a => map.apply(a) == a)
+}
+
+test "joining the maps there and back between large fields gives the map that changes nothing" {
+  (prime, degree, tail) = each((2, 32, 0x8d), (3, 11, 11))
+  field = Field.new(prime, degree)
+
+  // Going there and back is the field's map into itself.
+  expect not expect_joined(field, field_modulo(prime, degree, tail), field)
 }

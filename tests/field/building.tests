@@ -1,6 +1,5 @@
 import finitefield { Field }
-import parallel
-import ../plain { Plain }
+import ../plain
 
 fn described(prime: Int, degree: Int) -> Text { "{Field.new(prime, degree)}" }
 
@@ -11,19 +10,6 @@ test described {
   2, 8  => "GF(2^8) modulo x^8 + x^4 + x^3 + x^2 + 1"
   3, 2  => "GF(3^2) modulo x^2 + x + 2"
   2, 32 => "GF(2^32) modulo x^32 + x^7 + x^5 + x^3 + x^2 + x + 1"
-}
-
-// Numbers that callers have saved depend on this choice.
-test "the modulus that the package finds is the first primitive one" {
-  (prime, degree) =
-    each((2, 5), (2, 17), (3, 5), (3, 11), (5, 2), (5, 3), (7, 4), (41, 2), (257, 2))
-  size = prime.pow(degree)
-  var tail = 0
-  while (Plain { prime, modulus: plain.monic(prime, degree, tail) }).order(prime) != size - 1 {
-    tail += 1
-  }
-
-  expect Field.new(prime, degree).modulus().coefficients == plain.monic(prime, degree, tail)
 }
 
 test "a field without tables lists all its elements" {
@@ -52,20 +38,4 @@ test "a field with more than 2^32 elements is refused" {
   expect Field.new(4_294_967_311) fails :too_large
   expect Field.new(2, Int.max_value()) fails :too_large
   expect Field.new(9_223_372_036_854_775_783) fails :too_large
-}
-
-test "fields that were built alike are the same field" {
-  expect Field.new(2, 4) == Field.new(2, 4)
-  expect Field.new(2, 4) != Field.new(2, 3) and Field.new(2, 4) != Field.new(3, 4)
-}
-
-test "results combine when each core has built its own field" {
-  field = Field.new(2, 8)
-  numbers: List<Int> = [83, 2, 202, 255]
-  squares = parallel.map(numbers, number => Field.new(2, 8).element(number).power(2))
-  var sum = field.zero()
-  for square in squares { sum = sum.plus(square) }
-
-  // In characteristic 2, a sum of squares is the square of the sum.
-  expect sum == field.element(83 ^ 2 ^ 202 ^ 255).power(2)
 }

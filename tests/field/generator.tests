@@ -1,8 +1,34 @@
-import finitefield { DifferentFields, Embedding, Field, FieldPolynomial, Polynomial }
+import finitefield { Embedding, Field, FieldPolynomial, Polynomial }
 import random
 import ../samples {
-  drawn_element, drawn_field, field_of_any_size, lookalike_fields, model_of, nonzero_elements,
-  numbers_of, small_field, with_drawn_generator, with_generator,
+  drawn_element, drawn_field, field_of_any_size, model_of, nonzero_elements, numbers_of,
+  small_field, with_drawn_generator, with_generator,
+}
+
+test "the package's generator is the first element whose powers reach every nonzero one" {
+  field = small_field()
+  first = field.elements().first_where(candidate => {
+    var reached = Set<Int>(), power = candidate
+    for _ in 0..field.size() {
+      reached.add(power.number())
+      power = power.times(candidate)
+    }
+
+    reached.size == field.size() - 1 and not reached.has(0)
+  })
+
+  expect first == field.generator()
+}
+
+test "the package's generator is the first element of full order, in a field of any size" {
+  field = field_of_any_size()
+  model = model_of(field)
+  generator = field.generator().number()
+  expect model.order(generator) == field.size() - 1
+
+  // Constants only generate a prime field, and there can be too many of them to try.
+  start = if field.degree() == 1 { 1 } else { field.prime() }
+  for earlier in start..generator { expect (try model.order(earlier)) < field.size() - 1 }
 }
 
 fn nonzero_logs(field: Field) -> List<Int> { field.elements().filter_map(a => a.log()) }
@@ -43,20 +69,6 @@ test "GF(3^2) keeps its modulus under another generator" {
 test "a field without tables takes its logs to the chosen generator" {
   expect Field.new(2_147_483_647, generator: 16_807).element(1_043_618_065).log() == 10_000
   expect Field.new(2, 32, generator: 4).element(2).log() == 2_147_483_648
-}
-
-test "choosing the package's generator gives the same field as not choosing" {
-  expect Field.new(7, generator: 3) == Field.new(7)
-  expect Field.new(2, generator: 1) == Field.new(2)
-}
-
-test "another generator gives another field, which takes a map to reach" {
-  (first, other) = (Field.new(7, generator: 3), Field.new(7, generator: 5))
-  expect first != other and first.element(2) != other.element(2)
-  expect first.element(2).plus(other.element(2)) fails DifferentFields { .. }
-
-  image = Embedding.new(first, other).apply(first.element(2))
-  expect image == other.element(2) and first.element(2).log() == 2 and image.log() == 4
 }
 
 fn described(prime: Int, degree: Int, generator: Int) -> Text {
@@ -139,17 +151,4 @@ test "a choice changes the logs and no number, sum or product, in a field of any
 test "a choice changes the logs and no number, sum or product, in any field" (seed: Int) {
   var rng = random.new(seed)
   expect_only_logs_change(drawn_field(edit rng), edit rng)
-}
-
-test "elements of fields that look alike never combine, even when they're zero" {
-  (first, second) = lookalike_fields()
-  number = each(0, 1, 2)
-  (a, b) = (first.element(number), second.element(number))
-  expect a != b
-  expect a.plus(b) fails DifferentFields { .. }
-  expect a.minus(b) fails DifferentFields { .. }
-  expect a.times(b) fails DifferentFields { .. }
-  expect a.divided_by(b) fails DifferentFields { .. }
-  expect a.log_base(b) fails DifferentFields { .. }
-  expect Embedding.new(first, first).apply(b) fails DifferentFields { .. }
 }

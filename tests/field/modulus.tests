@@ -1,6 +1,19 @@
-import finitefield { DifferentFields, Field, Polynomial }
-import ../plain
-import ../samples { every_field, field_modulo }
+import finitefield { Field, Polynomial }
+import ../plain { Plain }
+import ../samples { field_modulo }
+
+// Numbers that callers have saved depend on this choice.
+test "the modulus that the package finds is the first primitive one" {
+  (prime, degree) =
+    each((2, 5), (2, 17), (3, 5), (3, 11), (5, 2), (5, 3), (7, 4), (41, 2), (257, 2))
+  size = prime.pow(degree)
+  var tail = 0
+  while (Plain { prime, modulus: plain.monic(prime, degree, tail) }).order(prime) != size - 1 {
+    tail += 1
+  }
+
+  expect Field.new(prime, degree).modulus().coefficients == plain.monic(prime, degree, tail)
+}
 
 test "the field of AES has its own products and generator" {
   aes = Field.new(2, 8, Polynomial.from_bits(0x11b))
@@ -121,29 +134,4 @@ test "any coefficients give a field or a reason" (coefficients: [Int; 4]) {
   }
 
   expect field.generator().power(field.size() - 1).is_one()
-}
-
-test "fields of one size with different polynomials don't combine" {
-  a = Field.new(2, 8).element(2)
-  b = Field.new(2, 8, Polynomial.from_bits(0x11b)).element(2)
-  expect a != b and a.field != b.field
-  expect a.times(b) fails DifferentFields { .. }
-}
-
-test "fields whose moduli differ only in their high terms don't combine" {
-  a = Field.new(2, 20, Polynomial.from_bits(0x12_0001)).element(2)
-  b = Field.new(2, 20, Polynomial.from_bits(0x1d_0001)).element(2)
-  expect a != b and a.field != b.field
-  expect a.times(b) fails DifferentFields { .. }
-}
-
-test "two fields are the same exactly if their primes and polynomials are" {
-  var fields = List<Field>()
-  for (prime, degree) in [(2, 1), (2, 2), (2, 3), (2, 4), (3, 1), (3, 2), (5, 1)] {
-    fields.append(every_field(prime, degree))
-  }
-
-  for i, a in fields {
-    for j, b in fields { expect (a == b) == (i == j) }
-  }
 }

@@ -1,4 +1,4 @@
-import finitefield { DifferentFields, Field, FieldPolynomial }
+import finitefield { DifferentFields, Field, FieldPolynomial, Polynomial }
 import random
 import ../plain_polynomials
 import ../samples {
@@ -61,4 +61,13 @@ test "arithmetic refuses to mix fields, even for zero" {
   expect a.times(b) fails DifferentFields { .. }
   expect a.scaled_by(second.element(number)) fails DifferentFields { .. }
   expect a.at(second.element(number)) fails DifferentFields { .. }
+}
+
+test "an integer polynomial's value reads its coefficients modulo the prime" {
+  x = Field.new(7).element(3)
+  expect Polynomial.new([-1, 8, 2]).at(x).number() == 6
+  expect Polynomial.new([]).at(x).is_zero()
+
+  // In GF(3^2), the coefficient 7 is one, and isn't the element whose number is 7.
+  expect Polynomial.new([7]).at(Field.new(3, 2).zero()).is_one()
 }
