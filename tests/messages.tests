@@ -1,4 +1,5 @@
 import finitefield { Embedding, Field, FieldPolynomial, Polynomial }
+import ./samples { over }
 
 fn refusal(prime: Int, degree: Int, bits: u64) -> Text {
   _ = Field.new(prime, degree, Polynomial.from_bits(bits)) catch e { return "{e}" }
@@ -55,4 +56,13 @@ test "a polynomial's failure says what went wrong" {
     == "two points have the x 2"
   expect message(() => { _ = FieldPolynomial.new(three, []).factors() })
     == "the zero polynomial has no list of roots or factors"
+}
+
+test "a polynomial fails in an element's words for a zero divisor or another field" {
+  (usual, chosen) = (Field.new(7), Field.new(7, generator: 5))
+  one = over(usual, [1])
+  expect message(() => { _ = one.divided_by(over(usual, [])) }) == "zero has no inverse"
+  expect message(() => { _ = one.plus(over(chosen, [1])) })
+    == "expected an element of GF(7) modulo x + 4, but found one of "
+      + "GF(7) modulo x + 4 with generator 5"
 }

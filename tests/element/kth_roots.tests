@@ -98,3 +98,16 @@ test "every nonzero element is a root of one, and only zero is a root of zero" {
   expect field.one().roots(65_536) == field.elements().filter(a => not a.is_zero())
   expect field.zero().roots(65_536) == [field.zero()]
 }
+
+// Returns all the cube roots of 8, and the one that `root` picks.
+fn cube_roots_of_8(prime: Int, degree: Int, generator: Int?) -> (List<Int>, Int?) {
+  eight = Field.new(prime, degree, generator: generator).element(8)
+  (eight.roots(3).map(root => root.number()), eight.root(3)?.number())
+}
+
+// The pick is arbitrary, but callers can rely on it not to vary.
+test cube_roots_of_8 {
+  19, 1, none => ([2, 3, 14], 14)
+  19, 1, 10   => ([2, 3, 14], 2)
+  2, 8, none  => ([2, 177, 179], 179)
+}

@@ -96,3 +96,15 @@ test "a minimal polynomial over a subfield has the element as a root, and the lo
     expect coefficients.size - 1 == own_degree / own_degree.gcd(map.source.degree())
   }
 }
+
+fn minimal_over_subfield(prime: Int, degree: Int, multiple: Int, number: Int) -> List<Int> {
+  map = Embedding.new(Field.new(prime, degree), Field.new(prime, multiple))
+  map.minimal_polynomial(map.target.element(number)).map(coefficient => coefficient.number())
+}
+
+test minimal_over_subfield {
+  2, 4, 8, 2  => [5, 2, 1]
+  2, 4, 8, 78 => [2, 1]
+  2, 4, 8, 0  => [0, 1]
+  3, 2, 4, 3  => [3, 7, 1]
+}

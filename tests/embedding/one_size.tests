@@ -114,3 +114,11 @@ test "joining the maps there and back between large fields gives the map that ch
   // Going there and back is the field's map into itself.
   expect not expect_joined(field, field_modulo(prime, degree, tail), field)
 }
+
+test "from modulo 0x11b through 0x187 to 0x12d, a joined map takes 83 to 203 and back" {
+  (first, middle, last) =
+    (field_modulo(2, 8, 0x11b), field_modulo(2, 8, 0x187), field_modulo(2, 8, 0x12d))
+  map = Embedding.new(first, middle).then(Embedding.new(middle, last))
+  expect map.apply(first.element(83)) == last.element(203)
+  expect map.preimage(last.element(203)) == first.element(83)
+}

@@ -1,7 +1,7 @@
 // Maps that are joined by `then`.
 
 import finitefield { DifferentFields, Embedding, Field }
-import ../samples { every_field }
+import ../samples { every_field, field_modulo }
 import ./helpers { expect_joined }
 
 test "a joined map does what its two parts do" {
@@ -30,6 +30,13 @@ test "from GF(4) to GF(256), x goes to 215 through GF(16) and to 214 directly" {
   x = bottom.element(2)
   expect Embedding.new(bottom, middle).then(Embedding.new(middle, top)).apply(x).number() == 215
   expect Embedding.new(bottom, top).apply(x).number() == 214
+}
+
+test "the route from a smaller field matters even if one step only changes the modulus" {
+  (bottom, aes, top) = (Field.new(2, 4), field_modulo(2, 8, 0x11b), field_modulo(2, 8, 0x187))
+  x = bottom.element(2)
+  expect Embedding.new(bottom, aes).then(Embedding.new(aes, top)).apply(x).number() == 223
+  expect Embedding.new(bottom, top).apply(x).number() == 116
 }
 
 test "maps that don't meet are refused, with the two ends that should have" {

@@ -1,4 +1,4 @@
-import finitefield { Field, Polynomial }
+import finitefield { Field, FieldPolynomial, Polynomial }
 import ../plain { Plain }
 import ../samples { field_modulo }
 
@@ -31,6 +31,23 @@ test "a field without tables has its own generator too" {
 test "a polynomial that has factors but no roots is refused" {
   expect Field.new(2, 4, Polynomial.from_bits(0b10101)) fails :reducible(evidence)
     and "{evidence}" == "x^4 + x^2 + 1 = (x^2 + x + 1)(x^2 + x + 1) modulo 2"
+}
+
+// Returns the refusal's evidence, and the first of the polynomial's factors.
+fn evidence_and_first_factor(prime: Int, modulus: Polynomial) -> (Text, Text) {
+  (_, factors) = FieldPolynomial.from_integers(Field.new(prime), modulus).factors()
+  _ = Field.new(prime, modulus.degree(), modulus) catch :reducible(evidence) {
+    return ("({evidence.factor})({evidence.cofactor})", "{factors[0].polynomial}")
+  }
+
+  panic("the modulus should be refused")
+}
+
+test "the factor in a refusal doesn't vary, and needn't be the first in the list of factors" {
+  expect evidence_and_first_factor(5, Polynomial.new([4, 0, 0, 0, 1]))
+    == ("(x + 2)(x^3 + 3x^2 + 4x + 2)", "x + 1")
+  expect evidence_and_first_factor(2, Polynomial.from_bits(0x7f))
+    == ("(x^3 + x^2 + 1)(x^3 + x + 1)", "x^3 + x + 1")
 }
 
 // The counts are Gauss's, for irreducible monic polynomials.

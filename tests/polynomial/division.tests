@@ -19,6 +19,14 @@ test "divisors, multiples and inverses over GF(7)" {
   expect over(field, [0, 1]).inverse_mod(a) == over(field, [5, 3])
 }
 
+test "division, divisors and multiples over GF(3^2), where the divisor isn't monic" {
+  field = Field.new(3, 2)
+  (a, b) = (over(field, [1, 2, 3, 4, 5]), over(field, [7, 0, 5]))
+  expect a.divided_by(b) == (over(field, [6, 3, 1]), over(field, [6, 3]))
+  expect a.lcm(b) == over(field, [7, 0, 1, 2, 4, 1]) and a.inverse_mod(b) is none
+  expect over(field, []).gcd(b) == over(field, [2, 0, 1])
+}
+
 test "a zero divisor or modulus fails" {
   field = Field.new(7)
   a = if each(true, false) { over(field, [5, 2, 0, 0, 3]) } else { over(field, []) }

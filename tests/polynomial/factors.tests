@@ -22,6 +22,19 @@ expect factored(2, 1, [1] + List.filled(13, 0) + [1])
 
 expect factored(2, 2, []) fails ZeroPolynomial {}
 
+test "linear factors go by their constant terms, and roots by number, under any generator" {
+  field = Field.new(3, 2, generator: each(3, 6))
+  polynomial = over(field, [0, 0, 4] + List.filled(7, 0) + [8])
+  counts = [(0, 2)] + List.filled_by(8, n => (n + 1, 1))
+  (leading, factors) = polynomial.factors()
+  expect leading.number() == 8
+  expect factors == counts.map(((constant, multiplicity)) => {
+    Factor { polynomial: over(field, [constant, 1]), multiplicity }
+  })
+
+  expect polynomial.roots().map(root => (root.element.number(), root.multiplicity)) == counts
+}
+
 test "every small polynomial has the factors that trial division finds" {
   (prime, degree, limit) = each((2, 1, 8), (3, 1, 5), (2, 2, 4), (5, 1, 4))
   field = Field.new(prime, degree)
