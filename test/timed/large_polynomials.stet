@@ -2,8 +2,7 @@
 
 import finitefield { Field, FieldPolynomial, Polynomial }
 import random
-
-data Failed { job: Text, reason: Text }
+import ./jobs { Failed, binomial, different_elements, drawn_elements }
 
 fn run<E>(job: Str, is_right: fn() -> Bool fails E) fails E | Failed {
   start = Clock.monotonic()
@@ -22,8 +21,7 @@ fn factors_x_to_the_1023_plus_one() -> Bool {
   }
 
   expected.sort_by(minimal => (minimal.degree(), minimal.coefficients.reversed()))
-  whole = Polynomial.new([1] + List.filled(1022, 0) + [1])
-  (leading, factors) = FieldPolynomial.from_integers(field, whole).factors()
+  (leading, factors) = binomial(field, 1023, 1).factors()
   leading.is_one()
     and factors.size == 107
     and factors.map(factor => (factor.polynomial, factor.multiplicity))
@@ -33,7 +31,7 @@ fn factors_x_to_the_1023_plus_one() -> Bool {
 fn finds_200_roots(distinct: Int) -> Bool {
   field = Field.new(2, 32)
   var rng = random.new(1)
-  roots = List.filled_by(distinct, _ => field.element(rng.below(field.size())))
+  roots = drawn_elements(field, distinct, edit rng)
   polynomial = FieldPolynomial.from_roots(field, List.filled_by(200, i => roots[i % distinct]))
   polynomial.roots().map(root => (root.element, root.multiplicity))
     == roots.sorted_by(root => root.number()).map(root => (root, 200 / distinct))
@@ -41,21 +39,17 @@ fn finds_200_roots(distinct: Int) -> Bool {
 
 fn passes_through_2000_points() -> Bool {
   field = Field.new(2, 16)
-  var rng = random.new(1), xs = field.elements().list()
-  rng.shuffle(edit xs)
-  points = xs[..2000].map(x => (x, field.element(rng.below(field.size()))))
+  var rng = random.new(1)
+  xs = different_elements(field, 2000, edit rng)
+  points = xs.map(x => (x, field.element(rng.below(field.size()))))
   polynomial = FieldPolynomial.from_points(field, points)
   polynomial.degree() < 2000 and points.all(((x, y)) => polynomial.at(x) == y)
 }
 
 // x^n - 1 has the root 1 just once if the prime doesn't divide n.
 fn has_no_limit_on_degree() -> Bool {
-  field = Field.new(3)
-  integers = Polynomial.new([-1] + List.filled(1_000_000, 0) + [1])
-  FieldPolynomial.from_integers(field, integers)
-      .roots()
-      .map(root => (root.element.number(), root.multiplicity))
-    == [(1, 1)]
+  roots = binomial(Field.new(3), 1_000_001, -1).roots()
+  roots.map(root => (root.element.number(), root.multiplicity)) == [(1, 1)]
 }
 
 fn main() {

@@ -3,8 +3,7 @@
 
 import finitefield { Field, FieldPolynomial }
 import random
-
-data Failed { job: Text, reason: Text }
+import ./jobs { Failed, binomial, drawn_polynomial }
 
 fn multiply_both_ways(job: Str, dense: FieldPolynomial, sparse: FieldPolynomial) {
   start = Clock.monotonic()
@@ -18,11 +17,6 @@ fn multiply_both_ways(job: Str, dense: FieldPolynomial, sparse: FieldPolynomial)
   if end - start > 500ms { fail Failed { job, reason: "too slow" } }
 }
 
-fn drawn_dense(field: Field, degree: Int, edit rng: random.Rng) -> FieldPolynomial {
-  lower = List.filled_by(degree, _ => field.element(rng.below(field.size())))
-  FieldPolynomial.new(field, lower + [field.one()])
-}
-
 fn sum_of_powers(field: Field, powers: [Int]) -> FieldPolynomial {
   FieldPolynomial.new(field, List.filled_by((powers.max() else -1) + 1, power => {
     field.from_integer(Int(powers.has(power)))
@@ -32,7 +26,7 @@ fn sum_of_powers(field: Field, powers: [Int]) -> FieldPolynomial {
 // The sparse polynomial's terms can be anywhere, and either polynomial can be the longer one.
 fn multiply_drawn(field: Field, edit rng: random.Rng) {
   for _ in 0..4 {
-    dense = drawn_dense(field, 10_000 + rng.below(60_000), edit rng)
+    dense = drawn_polynomial(field.one(), 10_000 + rng.below(60_000), edit rng)
     powers = List.filled_by(1 + rng.below(5), _ => rng.below(100_000))
     job = "GF({field.size()}), degree {dense.degree()} by the powers {powers}"
     multiply_both_ways(job, dense, sum_of_powers(field, powers))
@@ -42,9 +36,9 @@ fn multiply_drawn(field: Field, edit rng: random.Rng) {
 fn main() {
   var rng = random.new(1)
   field = Field.new(2, 32)
-  word = drawn_dense(field, 32_768, edit rng)
-  multiply_both_ways("x^32768", word, sum_of_powers(field, [32_768]))
-  multiply_both_ways("x^32768 + 1", word, sum_of_powers(field, [32_768, 0]))
+  word = drawn_polynomial(field.one(), 32_768, edit rng)
+  multiply_both_ways("x^32768", word, binomial(field, 32_768, 0))
+  multiply_both_ways("x^32768 + 1", word, binomial(field, 32_768, 1))
   for (prime, degree) in [(2, 1), (2, 16), (3, 10), (2, 32), (4_294_967_291, 1)] {
     multiply_drawn(Field.new(prime, degree), edit rng)
   }

@@ -1,10 +1,9 @@
 // Finds the roots of polynomials that have many, and fails if that takes over three times as long
 // as trying every element.
 
-import finitefield { Field, FieldPolynomial, Polynomial }
+import finitefield { Field, FieldPolynomial }
 import random
-
-data Failed { job: Text, reason: Text }
+import ./jobs { Failed, binomial, different_elements, drawn_polynomial }
 
 // The limit is a percentage of the search's time.
 fn race_a_search(job: Str, polynomial: FieldPolynomial, limit: Int = 300) {
@@ -24,16 +23,8 @@ fn race_a_search(job: Str, polynomial: FieldPolynomial, limit: Int = 300) {
   fail Failed { job, reason: "too slow" }
 }
 
-// Every nonzero element is a root of this.
-fn x_to_the_period_minus_one(field: Field) -> FieldPolynomial {
-  integers = Polynomial.new([-1] + List.filled(field.size() - 2, 0) + [1])
-  FieldPolynomial.from_integers(field, integers)
-}
-
 fn with_drawn_roots(field: Field, count: Int, edit rng: random.Rng) -> FieldPolynomial {
-  var elements = field.elements().list()
-  rng.shuffle(edit elements)
-  FieldPolynomial.from_roots(field, elements[..count])
+  FieldPolynomial.from_roots(field, different_elements(field, count, edit rng))
 }
 
 // Goes from nearly every element being a root to a few in a hundred. Some of the roots repeat, and
@@ -42,10 +33,10 @@ fn race_drawn(field: Field, edit rng: random.Rng) {
   for halvings in 1..=7 {
     least = field.size() >> halvings
     count = least + rng.below(least)
-    lower = List.filled_by(rng.below(count / 4), _ => field.element(rng.below(field.size())))
+    other_factor = drawn_polynomial(field.generator(), rng.below(count / 4), edit rng)
     polynomial = with_drawn_roots(field, count, edit rng)
       .times(with_drawn_roots(field, rng.below(count / 4), edit rng))
-      .times(FieldPolynomial.new(field, lower + [field.generator()]))
+      .times(other_factor)
 
     race_a_search("{count} roots or more in GF({field.size()})", polynomial)
   }
@@ -53,8 +44,8 @@ fn race_drawn(field: Field, edit rng: random.Rng) {
 
 fn main() {
   var rng = random.new(1)
-  race_a_search("x^4095 + 1 over GF(2^12)", x_to_the_period_minus_one(Field.new(2, 12)))
-  race_a_search("x^16383 + 1 over GF(2^14)", x_to_the_period_minus_one(Field.new(2, 14)))
+  race_a_search("x^4095 + 1 over GF(2^12)", binomial(Field.new(2, 12), 4095, 1))
+  race_a_search("x^16383 + 1 over GF(2^14)", binomial(Field.new(2, 14), 16_383, 1))
   race_a_search("16,000 roots in GF(2^16)", with_drawn_roots(Field.new(2, 16), 16_000, edit rng))
   for (prime, degree) in [(2, 12), (3, 7), (61, 2), (4093, 1)] {
     race_drawn(Field.new(prime, degree), edit rng)
