@@ -1,29 +1,24 @@
 // Four uses of the package: an error-correcting code, an experiment design, a polynomial that's
 // refused, and a change of field.
 
-import finitefield { Element, Embedding, Field, Polynomial }
-
-// The value at x of the polynomial that has these coefficients, starting with the constant term.
-fn value_at(word: [Element], x: Element) -> Element {
-  var value = x.field.zero()
-  for coefficient in reverse word { value = value.times(x).plus(coefficient) }
-  value
-}
+import finitefield { Element, Embedding, Field, FieldPolynomial, Polynomial }
 
 // A Reed-Solomon code with two check values, which can repair one damaged byte in up to 255.
 fn repair_a_message() {
   field = Field.new(2, 8, Polynomial.from_bits(0x11d))
   alpha = field.generator()
   var word = "finite fields".bytes.map(byte => field.element(byte))
-  sum = value_at(word, field.one())
-  weighted_sum = value_at(word, alpha)
+  sent = FieldPolynomial.new(field, word)
+  sum = sent.at(field.one())
+  weighted_sum = sent.at(alpha)
 
   word[7] = field.element('y')
   Console.print("Received: {as_text(word)}")
 
   // An error of e at position i changes the first check by e, and the second by e * alpha^i.
-  error = value_at(word, field.one()).minus(sum)
-  weighted_error = value_at(word, alpha).minus(weighted_sum)
+  received = FieldPolynomial.new(field, word)
+  error = received.at(field.one()).minus(sum)
+  weighted_error = received.at(alpha).minus(weighted_sum)
   position = weighted_error.divided_by(error).log() else panic("just one byte was damaged")
   word[position] = word[position].minus(error)
   Console.print("Repaired: {as_text(word)} (byte {position})")
