@@ -155,11 +155,11 @@ The slowest logs are in GF(5^13), at 10 to 20 ms. The slowest map to find betwee
 | Four | One, shared | 3.7 s |
 | Four | One each | 0.8 s |
 
-In test/timed/large_polynomials.stet, factoring x^1023 + 1 over GF(2) takes 0.1 s, finding 200 roots over GF(2^32) takes 0.3 s, and passing through 2,000 points over GF(2^16) takes 0.2 s. There's no limit on degree, so limit one that comes from outside. Products, divisions, roots and points take time that grows as its square, and factoring up to its cube. Factoring a random polynomial takes about 3 s at degree 1,000 over GF(2), and 6 s at degree 200 over GF(2^32). The slowest field is GF(3^20), where 200 roots take 8 s.
+In tests/timed/large_polynomials.stet, factoring x^1023 + 1 over GF(2) takes 0.1 s, finding 200 roots over GF(2^32) takes 0.3 s, and passing through 2,000 points over GF(2^16) takes 0.2 s. There's no limit on degree, so limit one that comes from outside. Products, divisions, roots and points take time that grows as its square, and factoring up to its cube. Factoring a random polynomial takes about 3 s at degree 1,000 over GF(2), and 6 s at degree 200 over GF(2^32). The slowest field is GF(3^20), where 200 roots take 8 s.
 
-A product is quick in either order if one side has few nonzero terms. In test/timed/sparse_products.stet, shifting a polynomial of degree 32,768 over GF(2^32) by x^32768 takes 2 ms.
+A product is quick in either order if one side has few nonzero terms. In tests/timed/sparse_products.stet, shifting a polynomial of degree 32,768 over GF(2^32) by x^32768 takes 2 ms.
 
-`roots` tries every element when a polynomial has enough different roots to make that the quicker way. In test/timed/many_roots.stet, the roots of x^16383 + 1 over GF(2^14) take about 1 s, and 16,000 roots in GF(2^16) take 7 s. Calling `at` on every element takes about twice as long as either.
+`roots` tries every element when a polynomial has enough different roots to make that the quicker way. In tests/timed/many_roots.stet, the roots of x^16383 + 1 over GF(2^14) take about 1 s, and 16,000 roots in GF(2^16) take 7 s. Calling `at` on every element takes about twice as long as either.
 
 Factoring is slow at such lengths: x^16383 + 1 over GF(2) takes 30 to 40 s. Minimal polynomials are the quick way to its factors. Those of x^(2^m - 1) + 1 are the different answers that `minimal_polynomial()` gives for the nonzero elements of GF(2^m), and for m = 14 finding all 1,181 takes 0.1 s.
 
