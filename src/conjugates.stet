@@ -4,14 +4,14 @@ import ./arithmetic { Arithmetic }
 import ./polynomial_ring { PolynomialRing }
 
 // Returns the conjugates over the subfield of this size, starting with the element itself.
-fn conjugates(field: Arithmetic, a: u32, subfield_size: Int) -> List<u32> {
+fn conjugates(arithmetic: Arithmetic, a: u32, subfield_size: Int) -> List<u32> {
   var found: List<u32> = [a]
   if a == 0 { return found }
 
-  var next = field.power(a, subfield_size)
+  var next = arithmetic.power(a, subfield_size)
   while next != a {
     found.push(next)
-    next = field.power(next, subfield_size)
+    next = arithmetic.power(next, subfield_size)
   }
 
   found
@@ -19,6 +19,6 @@ fn conjugates(field: Arithmetic, a: u32, subfield_size: Int) -> List<u32> {
 
 // Returns the monic polynomial of the lowest degree that has `a` as a root, and whose coefficients
 // are in the subfield of this size. They're numbered as the larger field numbers them.
-internal fn minimal_polynomial(field: Arithmetic, a: u32, subfield_size: Int) -> List<u32> {
-  PolynomialRing.new(field.ring).from_roots(conjugates(field, a, subfield_size))
+internal fn minimal_polynomial(arithmetic: Arithmetic, a: u32, subfield_size: Int) -> List<u32> {
+  PolynomialRing.new(arithmetic).from_roots(conjugates(arithmetic, a, subfield_size))
 }

@@ -74,7 +74,7 @@ pub fn Element.plus(self, other: Element) -> Element fails DifferentFields {
     result.number() == @field.model().sum(@number(), other.number())
   }
 
-  Element.of(@field, @field.arithmetic.add(@value, other.value_in(@field)))
+  Element.of(@field, @field.arithmetic().add(@value, other.value_in(@field)))
 }
 
 pub fn Element.minus(self, other: Element) -> Element fails DifferentFields {
@@ -84,7 +84,7 @@ pub fn Element.minus(self, other: Element) -> Element fails DifferentFields {
     result.number() == @field.model().sum(@number(), @field.model().negation(other.number()))
   }
 
-  Element.of(@field, @field.arithmetic.subtract(@value, other.value_in(@field)))
+  Element.of(@field, @field.arithmetic().subtract(@value, other.value_in(@field)))
 }
 
 pub fn Element.times(self, other: Element) -> Element fails DifferentFields {
@@ -94,14 +94,14 @@ pub fn Element.times(self, other: Element) -> Element fails DifferentFields {
     result.number() == @field.model().product(@number(), other.number())
   }
 
-  Element.of(@field, @field.arithmetic.multiply(@value, other.value_in(@field)))
+  Element.of(@field, @field.arithmetic().multiply(@value, other.value_in(@field)))
 }
 
 pub fn Element.negated(self) -> Element {
   claim result.field == @field
   claim result.number() == @field.model().negation(@number())
 
-  Element.of(@field, @field.arithmetic.negate(@value))
+  Element.of(@field, @field.arithmetic().negate(@value))
 }
 
 pub data DivisionByZero {}
@@ -116,7 +116,7 @@ pub fn Element.inverse(self) -> Element fails DivisionByZero {
   claim if succeeds { @field.model().product(@number(), result.number()) == 1 }
 
   if @is_zero() { fail DivisionByZero {} }
-  Element.of(@field, @field.arithmetic.inverse(@value))
+  Element.of(@field, @field.arithmetic().inverse(@value))
 }
 
 pub fn Element.divided_by(self, other: Element) -> Element fails DifferentFields | DivisionByZero {
@@ -128,9 +128,9 @@ pub fn Element.divided_by(self, other: Element) -> Element fails DifferentFields
 
   divisor = other.value_in(@field)
   if divisor == 0 { fail DivisionByZero {} }
-  inverse = @field.arithmetic.inverse(divisor)
+  inverse = @field.arithmetic().inverse(divisor)
   proof inverse_cancels(@field.model(), @value, divisor, inverse)
-  Element.of(@field, @field.arithmetic.multiply(@value, inverse))
+  Element.of(@field, @field.arithmetic().multiply(@value, inverse))
 }
 
 // A negative exponent gives a power of the inverse. Anything to the power 0 is one, even zero.
@@ -146,8 +146,8 @@ pub fn Element.power(self, exponent: Int) -> Element fails DivisionByZero {
   }
 
   if not @is_zero() {
-    proof reduced_exponent(@field.model(), @field.arithmetic.generator, @value, exponent)
-    return Element.of(@field, @field.arithmetic.power(@value, exponent))
+    proof reduced_exponent(@field.model(), @field.group.generator, @value, exponent)
+    return Element.of(@field, @field.arithmetic().power(@value, exponent))
   }
 
   if exponent < 0 { fail DivisionByZero {} }
@@ -169,7 +169,7 @@ pub fn Element.log(self) -> Int? {
     powers_differ(@field.model(), generator, exponent, result else 0)
   }
 
-  if @is_zero() { none } else { logarithms.log(@field.arithmetic, @value) }
+  if @is_zero() { none } else { logarithms.log(@field.group, @value) }
 }
 
 // The least exponent from 0 up that takes the base to this element, or none if no power does.
@@ -187,21 +187,21 @@ pub fn Element.log_base(self, base: Element) -> Int? fails DifferentFields {
 
   _ = base.value_in(@field)
   spec m = @field.model()
-  spec g = @field.arithmetic.generator
+  spec g = @field.group.generator
   proof simple_powers(m, g, base.value)
   if @is_one() { return 0 }
   if self == base { return 1 }
   if @is_zero() or base.is_zero() { return none }
 
-  own_log = logarithms.log(@field.arithmetic, @value)
-  base_log = logarithms.log(@field.arithmetic, base.value)
+  own_log = logarithms.log(@field.group, @value)
+  base_log = logarithms.log(@field.group, base.value)
   proof logs_decide(m, g, own_log, base_log)
-  divide_mod(own_log, base_log, @field.arithmetic.period())
+  divide_mod(own_log, base_log, @field.arithmetic().period())
 }
 
 // The least positive exponent that takes this element to one. Zero has none.
 pub fn Element.order(self) -> Int? {
-  if @is_zero() { none } else { logarithms.order(@field.arithmetic, @value) }
+  if @is_zero() { none } else { logarithms.order(@field.group, @value) }
 }
 
 // Of the elements whose square is this one, the one with the smaller number. The other is its
@@ -236,8 +236,8 @@ pub fn Element.root(self, index: Int) -> Element? {
 
   proof powers_of_zero(@field.model(), index)
   if @is_zero() { return self }
-  root = Element.of(@field, try one_root(@field.arithmetic, @value, index))
-  proof reduced_exponent(@field.model(), @field.arithmetic.generator, root.value, index)
+  root = Element.of(@field, try one_root(@field.group, @value, index))
+  proof reduced_exponent(@field.model(), @field.group.generator, root.value, index)
   root
 }
 
@@ -247,11 +247,11 @@ pub fn Element.roots(self, index: Int) -> List<Element> {
   require index >= 1
 
   if @is_zero() { return [self] }
-  all_roots(@field.arithmetic, @value, index).map(root => Element.of(@field, root))
+  all_roots(@field.group, @value, index).map(root => Element.of(@field, root))
 }
 
 // The monic polynomial over GF(prime) of the lowest degree that has this element as a root.
 // Embedding.minimal_polynomial gives the one over another subfield.
 pub fn Element.minimal_polynomial(self) -> Polynomial {
-  Polynomial.from_residues(minimal_polynomial(@field.arithmetic, @value, @field.prime()))
+  Polynomial.from_residues(minimal_polynomial(@field.arithmetic(), @value, @field.prime()))
 }

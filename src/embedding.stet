@@ -1,5 +1,6 @@
 // Maps from a subfield into a field that contains it.
 
+import ./arithmetic { Arithmetic }
 import ./conjugates { minimal_polynomial }
 import ./digits { to_digits }
 import ./element { DifferentFields, Element }
@@ -8,7 +9,6 @@ import ./field { Field }
 import ./field_polynomial { FieldPolynomial }
 import ./polynomial_ring { PolynomialRing }
 import ./primitive { primitive_ring }
-import ./ring { Ring }
 
 // A map that keeps sums and products. It's the only way for an element or a polynomial to change
 // fields.
@@ -50,7 +50,7 @@ pub fn Embedding.new(source: Field, target: Field) -> Embedding fails NotASubfie
   var basis = List<u32>(), power: u32 = 1
   for _ in 0..source.degree() {
     basis.push(power)
-    power = target.arithmetic.multiply(power, root)
+    power = target.arithmetic().multiply(power, root)
   }
 
   Embedding.from_basis(source, target, basis)
@@ -61,15 +61,15 @@ fn Embedding.from_basis(source: Field, target: Field, basis: [u32]) -> Embedding
   var embedding = Embedding { source, target, basis: copy basis, rows: [] }
   for power, basis_image in basis {
     (explained, image) = embedding.eliminate(basis_image)
-    origin = source.arithmetic.subtract(u32(prime.pow(power)), explained)
+    origin = source.arithmetic().subtract(u32(prime.pow(power)), explained)
     place = to_digits(image, prime, target.degree()).find_where(digit => digit != 0)
       else panic("the images of a basis are independent")
 
     pivot = prime.pow(place)
-    scale = source.arithmetic.inverse(u32(Int(image) / pivot % prime))
+    scale = source.arithmetic().inverse(u32(Int(image) / pivot % prime))
     embedding.rows.push(Row {
-      origin: source.arithmetic.multiply(origin, scale),
-      image: target.arithmetic.multiply(image, scale),
+      origin: source.arithmetic().multiply(origin, scale),
+      image: target.arithmetic().multiply(image, scale),
       pivot,
     })
   }
@@ -83,8 +83,8 @@ fn Embedding.eliminate(self, value: u32) -> (u32, u32) {
   var origin: u32 = 0, rest = value
   for row in @rows {
     digit = u32(Int(rest) / row.pivot % @source.prime())
-    origin = @source.arithmetic.add(origin, @source.arithmetic.multiply(row.origin, digit))
-    rest = @target.arithmetic.subtract(rest, @target.arithmetic.multiply(row.image, digit))
+    origin = @source.arithmetic().add(origin, @source.arithmetic().multiply(row.origin, digit))
+    rest = @target.arithmetic().subtract(rest, @target.arithmetic().multiply(row.image, digit))
   }
 
   (origin, rest)
@@ -92,13 +92,13 @@ fn Embedding.eliminate(self, value: u32) -> (u32, u32) {
 
 // Chooses among the roots of the source's modulus in the target.
 fn image_of_x(source: Field, target: Field) -> u32 {
-  ring = target.arithmetic.ring
-  roots = roots_of_modulus(source, ring)
+  ring = target.arithmetic().ring
+  roots = roots_of_modulus(source, target.arithmetic())
   if source.degree() < target.degree() or roots.size == 1 { return roots[0] }
 
   // A whole Field would take longer to build, for tables that aren't needed.
-  standard = primitive_ring(ring.prime, ring.degree)
-  if standard.tail == ring.tail { return roots[0] }
+  standard = Arithmetic.without_tables(primitive_ring(ring.prime, ring.degree))
+  if standard.ring.tail == ring.tail { return roots[0] }
 
   // The target's map into the standard field takes these roots to the ones there, and the source's
   // map takes x to the smallest of those.
@@ -110,10 +110,12 @@ fn image_of_x(source: Field, target: Field) -> u32 {
 }
 
 // Returns them in the order of their numbers. The field has to fit inside the ring.
-fn roots_of_modulus(field: Field, ring: Ring) -> List<u32> {
+fn roots_of_modulus(field: Field, arithmetic: Arithmetic) -> List<u32> {
+  ring = arithmetic.ring
+
   // The coefficients are constants, which have the same numbers in both.
   modulus = field.modulus().coefficients.map(coefficient => u32(coefficient))
-  linear_factor = one_factor(PolynomialRing.new(ring), modulus, 1)
+  linear_factor = one_factor(PolynomialRing.new(arithmetic), modulus, 1)
 
   // Raising a root to the prime gives the next.
   var roots: List<u32> = [ring.negate(linear_factor[0])]
@@ -133,7 +135,7 @@ fn Embedding.image_of(self, value: u32) -> u32 {
   var rest = Int(value), image: u32 = 0
   for basis_image in @basis {
     coefficient = u32(rest % @source.prime())
-    image = @target.arithmetic.add(image, @target.arithmetic.multiply(basis_image, coefficient))
+    image = @target.arithmetic().add(image, @target.arithmetic().multiply(basis_image, coefficient))
     rest /= @source.prime()
   }
 
@@ -178,7 +180,7 @@ pub fn Embedding.preimage_of_polynomial(self, polynomial: FieldPolynomial) -> Fi
 pub fn Embedding.minimal_polynomial(self, element: Element) -> List<Element> fails DifferentFields {
   claim fails == (element.field != @target)
 
-  minimal_polynomial(@target.arithmetic, element.value_in(@target), @source.size()).map(value => {
+  minimal_polynomial(@target.arithmetic(), element.value_in(@target), @source.size()).map(value => {
     Element.of(@source, @origin_of(value) else panic("its coefficients are in the subfield"))
   })
 }

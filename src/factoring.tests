@@ -1,9 +1,11 @@
 import ../tests/plain
+import ./arithmetic { Arithmetic }
 import ./ring { Ring }
 
 fn factor_of(prime: Int, monic: [Int]) -> List<Int>? {
-  ring = PolynomialRing.new(Ring.new(prime, 1, 0))
-  factor = try smallest_factor(ring, monic.map(coefficient => u32(coefficient)))
+  prime_field = Arithmetic.without_tables(Ring.new(prime, 1, 0))
+  polynomials = PolynomialRing.new(prime_field)
+  factor = try smallest_factor(polynomials, monic.map(coefficient => u32(coefficient)))
   factor.map(coefficient => Int(coefficient))
 }
 

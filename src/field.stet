@@ -4,6 +4,7 @@ import ./arithmetic { Arithmetic }
 import ./digits { digits_decide, to_digits }
 import ./element { Element }
 import ./generators { generates, powers_reach }
+import ./group { Group }
 import ./integers { is_prime, max_size, prime_factors }
 import ./model { Model }
 import ./modulus { Factorization, checked_ring, has_degree, is_multiple }
@@ -12,7 +13,9 @@ import ./primitive { is_primitive, primitive_ring }
 import ./ring { Ring }
 
 // The field GF(prime^degree). It never changes, and copying it is cheap.
-pub type Field { internal readonly arithmetic: Frozen<Arithmetic> }
+pub type Field { internal readonly group: Frozen<Group> }
+
+internal fn Field.arithmetic(self) -> read Arithmetic { @group.arithmetic }
 
 // Why a field couldn't be built.
 pub type FieldError =
@@ -85,7 +88,7 @@ pub fn Field.new(
   }
 
   chosen = if generator is some(number) { checked_generator(ring, number) } else { none }
-  Field { arithmetic: Frozen.of(Arithmetic.new(ring, chosen)) }
+  Field { group: Frozen.of(Group.new(ring, chosen)) }
 }
 
 fn check_size(prime: Int, degree: Int) {
@@ -111,20 +114,20 @@ fn checked_generator(ring: Ring, number: Int) -> u32 {
 }
 
 // The field's characteristic.
-pub fn Field.prime(self) -> Int { @arithmetic.ring.prime }
+pub fn Field.prime(self) -> Int { @arithmetic().ring.prime }
 
-pub fn Field.degree(self) -> Int { @arithmetic.ring.degree }
+pub fn Field.degree(self) -> Int { @arithmetic().ring.degree }
 
 // How many elements the field has, including zero.
 pub fn Field.size(self) -> Int {
   claim result == @prime().power(@degree())
 
-  @arithmetic.ring.size
+  @arithmetic().ring.size
 }
 
 // What the claims mean by this field's sums and products.
 internal spec fn Field.model(self) -> Model {
-  Model { prime: @prime(), degree: @degree(), tail: @arithmetic.ring.tail }
+  Model { prime: @prime(), degree: @degree(), tail: @arithmetic().ring.tail }
 }
 
 // The polynomial that products are reduced by. Its leading coefficient is 1.
@@ -134,7 +137,7 @@ pub fn Field.modulus(self) -> Polynomial {
     result.coefficients[place] == @model().at(@model().tail, place)
   }
 
-  Polynomial.new(to_digits(@arithmetic.ring.tail, @prime(), @degree()) + [1])
+  Polynomial.new(to_digits(@arithmetic().ring.tail, @prime(), @degree()) + [1])
 }
 
 // Two fields are the same if they have the same prime, modulus and generator, wherever they were
@@ -144,20 +147,20 @@ Field is Equal {
     claim result
       == (@prime() == other.prime()
         and @modulus() == other.modulus()
-        and @arithmetic.generator == other.arithmetic.generator)
+        and @group.generator == other.group.generator)
 
     proof if @prime() == other.prime() and @degree() == other.degree() {
-      digits_decide(@arithmetic.ring.tail, other.arithmetic.ring.tail, @prime(), @degree())
+      digits_decide(@arithmetic().ring.tail, other.arithmetic().ring.tail, @prime(), @degree())
     }
 
-    @arithmetic.identity == other.arithmetic.identity
+    @group.key == other.group.key
   }
 }
 
 Field is Shown {
   fn text(self) -> Text {
     size = if @degree() == 1 { "{@prime()}" } else { "{@prime()}^{@degree()}" }
-    choice = if @arithmetic.has_first_generator { "" } else { " with generator {@generator()}" }
+    choice = if @group.has_first_generator { "" } else { " with generator {@generator()}" }
     "GF({size}) modulo {@modulus()}{choice}"
   }
 }
@@ -199,10 +202,10 @@ pub fn Field.generator(self) -> Element {
   claim every number in 1..@size() {
     any exponent in 0..@size() - 1 { @model().power(result.number(), exponent) == number }
   } by {
-    powers_reach(@model(), @arithmetic.generator, number)
+    powers_reach(@model(), @group.generator, number)
   }
 
-  Element.of(self, @arithmetic.generator)
+  Element.of(self, @group.generator)
 }
 
 // Goes through all the elements in the order of their numbers, without holding them in memory.

@@ -54,7 +54,7 @@ pub proof fn only_zero_gives_zero(a: Element, b: Element) {
     times_zero(m, a.number())
     times_zero(m, b.number())
     if not a.is_zero() and not b.is_zero() {
-      product_is_nonzero(m, a.field.arithmetic.generator, a.number(), b.number())
+      product_is_nonzero(m, a.field.group.generator, a.number(), b.number())
     }
   }
 }

@@ -25,9 +25,9 @@ internal fn FieldPolynomial.values_in(self, expected: Field) -> [u32] fails Diff
   @values
 }
 
-fn ring_over(field: Field) -> PolynomialRing { PolynomialRing.with_tables(field.arithmetic) }
+fn polynomials_over(field: Field) -> PolynomialRing { PolynomialRing.new(field.arithmetic()) }
 
-fn FieldPolynomial.ring(self) -> PolynomialRing { ring_over(@field) }
+fn FieldPolynomial.polynomials(self) -> PolynomialRing { polynomials_over(@field) }
 
 // Returns the elements' bare numbers, as long as they're all from this field.
 fn values_in(field: Field, elements: [Element]) -> List<u32> fails DifferentFields {
@@ -74,7 +74,7 @@ pub fn FieldPolynomial.from_roots(field: Field, roots: [Element]) -> FieldPolyno
   claim fails == roots.any(root => root.field != field)
   claim if succeeds { result.field == field }
 
-  FieldPolynomial.of(field, ring_over(field).from_roots(values_in(field, roots)))
+  FieldPolynomial.of(field, polynomials_over(field).from_roots(values_in(field, roots)))
 }
 
 // Two points had this x.
@@ -109,7 +109,7 @@ pub fn FieldPolynomial.from_points(field: Field, points: [(Element, Element)]) -
     if xs[..at].has(x) { fail RepeatedX { x: Element.of(field, x) } }
   }
 
-  FieldPolynomial.of(field, ring_over(field).interpolate(xs, ys))
+  FieldPolynomial.of(field, polynomials_over(field).interpolate(xs, ys))
 }
 
 // The constant term comes first, and the last one is never zero.
@@ -148,7 +148,7 @@ pub fn FieldPolynomial.plus(self, other: FieldPolynomial) -> FieldPolynomial fai
     }
   }
 
-  FieldPolynomial.of(@field, @ring().add(@values, other.values_in(@field)))
+  FieldPolynomial.of(@field, @polynomials().add(@values, other.values_in(@field)))
 }
 
 pub fn FieldPolynomial.minus(self, other: FieldPolynomial) -> FieldPolynomial
@@ -162,7 +162,7 @@ pub fn FieldPolynomial.minus(self, other: FieldPolynomial) -> FieldPolynomial
     }
   }
 
-  FieldPolynomial.of(@field, @ring().subtract(@values, other.values_in(@field)))
+  FieldPolynomial.of(@field, @polynomials().subtract(@values, other.values_in(@field)))
 }
 
 pub fn FieldPolynomial.times(self, other: FieldPolynomial) -> FieldPolynomial
@@ -175,7 +175,7 @@ pub fn FieldPolynomial.times(self, other: FieldPolynomial) -> FieldPolynomial
     }
   }
 
-  FieldPolynomial.of(@field, @ring().multiply_either_way(@values, other.values_in(@field)))
+  FieldPolynomial.of(@field, @polynomials().multiply_either_way(@values, other.values_in(@field)))
 }
 
 // The product with an element.
@@ -188,7 +188,7 @@ pub fn FieldPolynomial.scaled_by(self, scale: Element) -> FieldPolynomial fails 
     }
   }
 
-  FieldPolynomial.of(@field, @ring().scale(@values, scale.value_in(@field)))
+  FieldPolynomial.of(@field, @polynomials().scale(@values, scale.value_in(@field)))
 }
 
 // The polynomial's value at x.
@@ -199,7 +199,7 @@ pub fn FieldPolynomial.at(self, x: Element) -> Element fails DifferentFields {
     result.number() == value_from(@field.model(), @values, 0, x.number())
   }
 
-  Element.of(@field, @ring().value(@values, x.value_in(@field)))
+  Element.of(@field, @polynomials().value(@values, x.value_in(@field)))
 }
 
 // The formal derivative. A term whose power is a multiple of the prime adds nothing to it.
@@ -212,7 +212,7 @@ pub fn FieldPolynomial.derivative(self) -> FieldPolynomial {
     }
   }
 
-  FieldPolynomial.of(@field, @ring().derivative(@values))
+  FieldPolynomial.of(@field, @polynomials().derivative(@values))
 }
 
 // Returns the quotient and the remainder.
@@ -230,7 +230,7 @@ pub fn FieldPolynomial.divided_by(
 
   divisor = other.values_in(@field)
   if divisor.is_empty() { fail DivisionByZero {} }
-  (quotient, remainder) = @ring().divide_by_any(@values, divisor)
+  (quotient, remainder) = @polynomials().divide_by_any(@values, divisor)
   (FieldPolynomial.of(@field, quotient), FieldPolynomial.of(@field, remainder))
 }
 
@@ -245,7 +245,7 @@ pub proof fn division_is_exact(dividend: FieldPolynomial, divisor: FieldPolynomi
 
 // Divides by the leading coefficient, if there is one.
 fn FieldPolynomial.monic(self) -> FieldPolynomial {
-  if @is_zero() { self } else { FieldPolynomial.of(@field, @ring().monic(@values)) }
+  if @is_zero() { self } else { FieldPolynomial.of(@field, @polynomials().monic(@values)) }
 }
 
 // The monic greatest common divisor, or zero if both are zero.
@@ -253,7 +253,7 @@ pub fn FieldPolynomial.gcd(self, other: FieldPolynomial) -> FieldPolynomial fail
   claim fails == (@field != other.field)
   claim if succeeds { result.field == @field }
 
-  FieldPolynomial.of(@field, @ring().gcd(@monic().values, other.values_in(@field)))
+  FieldPolynomial.of(@field, @polynomials().gcd(@monic().values, other.values_in(@field)))
 }
 
 // The monic least common multiple, or zero if either is zero.
@@ -263,8 +263,8 @@ pub fn FieldPolynomial.lcm(self, other: FieldPolynomial) -> FieldPolynomial fail
 
   shared = @gcd(other)
   if shared.is_zero() { return shared }
-  (unshared, _) = @ring().divide(@values, shared.values)
-  FieldPolynomial.of(@field, @ring().multiply(unshared, other.values)).monic()
+  (unshared, _) = @polynomials().divide(@values, shared.values)
+  FieldPolynomial.of(@field, @polynomials().multiply(unshared, other.values)).monic()
 }
 
 // The polynomial of a lower degree than the modulus whose product with this one is one, modulo
@@ -276,7 +276,7 @@ pub fn FieldPolynomial.inverse_mod(self, modulus: FieldPolynomial) -> FieldPolyn
 
   divisor = modulus.values_in(@field)
   if divisor.is_empty() { fail DivisionByZero {} }
-  FieldPolynomial.of(@field, try @ring().inverse_mod(@values, divisor))
+  FieldPolynomial.of(@field, try @polynomials().inverse_mod(@values, divisor))
 }
 
 // Every element is a root of zero, and everything is a factor of it, so neither can be listed.
@@ -296,7 +296,7 @@ pub fn FieldPolynomial.roots(self) -> List<Root> fails ZeroPolynomial {
   }
 
   if @is_zero() { fail ZeroPolynomial {} }
-  roots = factors_up_to(@ring(), @monic().values, 1).map(((linear, multiplicity)) => {
+  roots = factors_up_to(@polynomials(), @monic().values, 1).map(((linear, multiplicity)) => {
     Root { element: Element.of(@field, linear[0]).negated(), multiplicity }
   })
 
@@ -317,9 +317,10 @@ pub fn FieldPolynomial.factors(self) -> (Element, List<Factor>) fails ZeroPolyno
 
   if @is_zero() { fail ZeroPolynomial {} }
   leading = Element.of(@field, @values[@degree()])
-  factors = factors_up_to(@ring(), @monic().values, @degree()).map(((values, multiplicity)) => {
-    Factor { polynomial: FieldPolynomial.of(@field, values), multiplicity }
-  })
+  factors = factors_up_to(@polynomials(), @monic().values, @degree())
+    .map(((values, multiplicity)) => {
+      Factor { polynomial: FieldPolynomial.of(@field, values), multiplicity }
+    })
 
   // The search for factors isn't proved, and this costs little beside it.
   if multiplied_out(leading, factors) != self { panic("the factors multiply back") }

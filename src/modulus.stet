@@ -1,5 +1,6 @@
 // Checks a defining polynomial that a caller has supplied.
 
+import ./arithmetic { Arithmetic }
 import ./digits { from_digits }
 import ./factoring { smallest_factor }
 import ./field { FieldError }
@@ -86,7 +87,8 @@ internal fn checked_ring(prime: Modulus, degree: Int, modulus: Polynomial) -> Ri
   if given.size - 1 != degree { fail :wrong_degree(degree, Polynomial.from_residues(given)) }
 
   // A constant multiple of a polynomial defines the same field.
-  polynomials = PolynomialRing.new(Ring.new(prime, 1, 0))
+  prime_field = Arithmetic.without_tables(Ring.new(prime, 1, 0))
+  polynomials = PolynomialRing.new(prime_field)
   monic = polynomials.monic(given)
   if smallest_factor(polynomials, monic) is some(factor) {
     fail :reducible(Factorization {
@@ -99,7 +101,7 @@ internal fn checked_ring(prime: Modulus, degree: Int, modulus: Polynomial) -> Ri
 
   tail = from_digits(monic[..degree], prime)
   spec m = Model { prime, degree, tail }
-  prove polynomials.field.method is :integers and polynomials.field.size == prime
+  prove prime_field.ring.method is :integers and prime_field.ring.size == prime
   prove every place in 0..degree + 1 {
     given[place] == modulus.coefficients[place].floor_mod(prime)
   }

@@ -10,51 +10,17 @@ import ./laws {
 }
 import ./model { Model }
 import ./polynomial_model { is_division, is_over, product_term, term, value_from }
-import ./ring { Ring }
 
 part proofs/polynomial_ring
 
-internal type PolynomialRing {
-  internal readonly field: Ring,
-  // The same field with its tables, if it has been built.
-  internal readonly arithmetic: Frozen<Arithmetic>?,
-}
-  claim if @arithmetic is some(arithmetic) { identical(arithmetic.ring, @field) }
+// The polynomials over one field. It borrows that field's arithmetic, so making one costs nothing.
+internal type PolynomialRing { internal readonly arithmetic: read Arithmetic }
 
-internal fn PolynomialRing.new(field: Ring) -> PolynomialRing {
-  PolynomialRing { field, arithmetic: none }
+internal fn PolynomialRing.new(arithmetic: Arithmetic) -> PolynomialRing {
+  PolynomialRing { arithmetic }
 }
 
-internal fn PolynomialRing.with_tables(arithmetic: Frozen<Arithmetic>) -> PolynomialRing {
-  PolynomialRing { field: arithmetic.ring, arithmetic }
-}
-
-spec fn PolynomialRing.model(self) -> Model { @field.model() }
-
-// These four work on single coefficients.
-inline fn PolynomialRing.sum(self, a: u32, b: u32) -> u32 {
-  claim if a < @field.size and b < @field.size { result == @model().sum(a, b) }
-
-  if @arithmetic is some(arithmetic) { arithmetic.add(a, b) } else { @field.add(a, b) }
-}
-
-inline fn PolynomialRing.negation(self, a: u32) -> u32 {
-  claim if a < @field.size { result == @model().negation(a) }
-
-  if @arithmetic is some(arithmetic) { arithmetic.negate(a) } else { @field.negate(a) }
-}
-
-inline fn PolynomialRing.product(self, a: u32, b: u32) -> u32 {
-  claim if a < @field.size and b < @field.size { result == @model().product(a, b) }
-
-  if @arithmetic is some(arithmetic) { arithmetic.multiply(a, b) } else { @field.multiply(a, b) }
-}
-
-inline fn PolynomialRing.inverse(self, a: u32) -> u32 {
-  claim result < @field.size
-
-  if @arithmetic is some(arithmetic) { arithmetic.inverse(a) } else { @field.inverse(a) }
-}
+spec fn PolynomialRing.model(self) -> Model { @arithmetic.model() }
 
 // Only this shortens a polynomial, so it's what keeps one's memory in proportion to its length.
 internal fn without_leading_zeros(take polynomial: List<u32>) -> List<u32> {
@@ -78,7 +44,7 @@ internal fn PolynomialRing.add(self, a: [u32], b: [u32]) -> List<u32> {
   proof zero_laws(m)
   var sum = copy a
   sum.grow_to(max(a.size, b.size), 0)
-  for power, coefficient in b { sum[power] = @sum(sum[power], coefficient) }
+  for power, coefficient in b { sum[power] = @arithmetic.add(sum[power], coefficient) }
   without_leading_zeros(sum)
 }
 
@@ -92,7 +58,7 @@ internal fn PolynomialRing.subtract(self, a: [u32], b: [u32]) -> List<u32> {
 
   proof times_minus_one(m, 0)
   proof zero_laws(m)
-  @add(a, b.map(coefficient => @negation(coefficient)))
+  @add(a, b.map(coefficient => @arithmetic.negate(coefficient)))
 }
 
 internal fn PolynomialRing.scale(self, polynomial: [u32], scale: u32) -> List<u32> {
@@ -105,7 +71,7 @@ internal fn PolynomialRing.scale(self, polynomial: [u32], scale: u32) -> List<u3
   }
 
   proof zero_laws(m)
-  without_leading_zeros(polynomial.map(coefficient => @product(coefficient, scale)))
+  without_leading_zeros(polynomial.map(coefficient => @arithmetic.multiply(coefficient, scale)))
 }
 
 internal fn PolynomialRing.value(self, polynomial: [u32], x: u32) -> u32 {
@@ -121,7 +87,7 @@ internal fn PolynomialRing.value(self, polynomial: [u32], x: u32) -> u32 {
     }
 
     proof if is_valid { horner_step(m, polynomial, power, value, x) }
-    value = @sum(coefficient, @product(value, x))
+    value = @arithmetic.add(coefficient, @arithmetic.multiply(value, x))
   }
 
   proof if is_valid { times_one(m, value) }
@@ -131,9 +97,11 @@ internal fn PolynomialRing.value(self, polynomial: [u32], x: u32) -> u32 {
 // The value at each element, by number. This is quicker than a call of `value` for each, because no
 // step has to wait for the one before it.
 internal fn PolynomialRing.every_value(self, polynomial: [u32]) -> List<u32> {
-  var values = List.filled(@field.size, u32(0))
+  var values = List.filled(@arithmetic.ring.size, u32(0))
   for coefficient in reverse polynomial {
-    for x, edit value in values { value = @sum(coefficient, @product(value, u32(x))) }
+    for x, edit value in values {
+      value = @arithmetic.add(coefficient, @arithmetic.multiply(value, u32(x)))
+    }
   }
 
   values
@@ -150,7 +118,7 @@ internal fn PolynomialRing.derivative(self, polynomial: [u32]) -> List<u32> {
   proof zero_laws(m)
   if polynomial.is_empty() { return [] }
   without_leading_zeros(List.filled_by(polynomial.size - 1, power => {
-    @product(polynomial[power + 1], u32((power + 1) % @field.prime))
+    @arithmetic.multiply(polynomial[power + 1], u32((power + 1) % @arithmetic.ring.prime))
   }))
 }
 
@@ -226,7 +194,7 @@ internal fn PolynomialRing.divide(self, a: [u32], monic_divisor: [u32]) -> (List
 
     spec (old_quotient, old_rest) = (quotient, rest)
     quotient[power] = rest[power + degree]
-    @add_multiple(edit rest, power, monic_divisor, @negation(quotient[power]))
+    @add_multiple(edit rest, power, monic_divisor, @arithmetic.negate(quotient[power]))
     proof if is_valid {
       division_step(m, a, monic_divisor, old_quotient, old_rest, quotient, rest, power)
     }
@@ -245,7 +213,7 @@ internal fn PolynomialRing.divide_by_any(self, a: [u32], divisor: [u32]) -> (Lis
     is_division(m, a, divisor, result.0, result.1) and result.1.size < divisor.size
   }
 
-  scale = @inverse(divisor[divisor.size - 1])
+  scale = @arithmetic.inverse(divisor[divisor.size - 1])
   monic_divisor = @scale(divisor, scale)
   (unscaled, remainder) = @divide(a, monic_divisor)
   quotient = @scale(unscaled, scale)
@@ -278,19 +246,10 @@ fn PolynomialRing.add_multiple(self, edit sum: [u32], shift: Size, polynomial: [
   proof zero_laws(m)
   if scale == 0 { return }
 
-  // Nearly all the time goes here, so the choice is made outside the loop.
-  if @arithmetic is some(arithmetic) {
-    for at, coefficient in polynomial {
-      invariant if is_valid { has_added(m, old sum, sum, shift, polynomial, at, scale) }
+  for at, coefficient in polynomial {
+    invariant if is_valid { has_added(m, old sum, sum, shift, polynomial, at, scale) }
 
-      sum[shift + at] = arithmetic.add(sum[shift + at], arithmetic.multiply(coefficient, scale))
-    }
-  } else {
-    for at, coefficient in polynomial {
-      invariant if is_valid { has_added(m, old sum, sum, shift, polynomial, at, scale) }
-
-      sum[shift + at] = @field.add(sum[shift + at], @field.multiply(coefficient, scale))
-    }
+    sum[shift + at] = @arithmetic.add(sum[shift + at], @arithmetic.multiply(coefficient, scale))
   }
 }
 
@@ -299,16 +258,16 @@ internal fn PolynomialRing.monic(self, polynomial: [u32]) -> List<u32> {
   require not polynomial.is_empty()
 
   claim result.size == polynomial.size
-  claim if @field.method is :integers and @arithmetic is none {
+  claim if @arithmetic.ring.method is :integers and @arithmetic.tables is none {
     every power, coefficient in polynomial {
-      result[power] < @field.size
-        and Int(result[power]) * polynomial[polynomial.size - 1] % @field.size
-          == coefficient % @field.size
+      result[power] < @arithmetic.ring.size
+        and Int(result[power]) * polynomial[polynomial.size - 1] % @arithmetic.ring.size
+          == coefficient % @arithmetic.ring.size
     }
   }
 
-  scale = @inverse(polynomial[polynomial.size - 1])
-  polynomial.map(coefficient => @product(coefficient, scale))
+  scale = @arithmetic.inverse(polynomial[polynomial.size - 1])
+  polynomial.map(coefficient => @arithmetic.multiply(coefficient, scale))
 }
 
 // The greatest common divisor, which is monic.
@@ -336,7 +295,7 @@ internal fn PolynomialRing.inverse_mod(self, a: [u32], modulus: [u32]) -> List<u
     (weight, next_weight) = (next_weight, @subtract(weight, @multiply(quotient, next_weight)))
   }
 
-  if remainder.size == 1 { @scale(weight, @inverse(remainder[0])) } else { none }
+  if remainder.size == 1 { @scale(weight, @arithmetic.inverse(remainder[0])) } else { none }
 }
 
 internal fn PolynomialRing.power_mod(
@@ -359,7 +318,7 @@ internal fn PolynomialRing.power_mod(
 // The monic polynomial that has just these roots.
 internal fn PolynomialRing.from_roots(self, roots: [u32]) -> List<u32> {
   var product: List<u32> = [1]
-  for root in roots { product = @multiply([@negation(root), 1], product) }
+  for root in roots { product = @multiply([@arithmetic.negate(root), 1], product) }
   product
 }
 
@@ -368,10 +327,10 @@ internal fn PolynomialRing.from_roots(self, roots: [u32]) -> List<u32> {
 internal fn PolynomialRing.interpolate(self, xs: [u32], ys: [u32]) -> List<u32> {
   var polynomial = List<u32>(), vanishing: List<u32> = [1]
   for at, x in xs {
-    miss = @sum(ys[at], @negation(@value(polynomial, x)))
-    scale = @product(miss, @inverse(@value(vanishing, x)))
+    miss = @arithmetic.add(ys[at], @arithmetic.negate(@value(polynomial, x)))
+    scale = @arithmetic.multiply(miss, @arithmetic.inverse(@value(vanishing, x)))
     polynomial = @add(polynomial, @scale(vanishing, scale))
-    vanishing = @multiply([@negation(x), 1], vanishing)
+    vanishing = @multiply([@arithmetic.negate(x), 1], vanishing)
   }
 
   polynomial
