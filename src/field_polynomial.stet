@@ -175,7 +175,7 @@ pub fn FieldPolynomial.times(self, other: FieldPolynomial) -> FieldPolynomial
     }
   }
 
-  FieldPolynomial.of(@field, @polynomials().multiply_either_way(@values, other.values_in(@field)))
+  FieldPolynomial.of(@field, @polynomials().multiply(@values, other.values_in(@field)))
 }
 
 // The product with an element.
@@ -230,7 +230,7 @@ pub fn FieldPolynomial.divided_by(
 
   divisor = other.values_in(@field)
   if divisor.is_empty() { fail DivisionByZero {} }
-  (quotient, remainder) = @polynomials().divide_by_any(@values, divisor)
+  (quotient, remainder) = @polynomials().divide(@values, divisor)
   (FieldPolynomial.of(@field, quotient), FieldPolynomial.of(@field, remainder))
 }
 

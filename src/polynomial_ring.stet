@@ -122,7 +122,7 @@ internal fn PolynomialRing.derivative(self, polynomial: [u32]) -> List<u32> {
   }))
 }
 
-// This skips a's zero terms, but not b's.
+// This is quick if either side has few nonzero terms.
 internal fn PolynomialRing.multiply(self, a: [u32], b: [u32]) -> List<u32> {
   spec m = @model()
   spec is_valid = is_over(m, a) and is_over(m, b)
@@ -130,30 +130,17 @@ internal fn PolynomialRing.multiply(self, a: [u32], b: [u32]) -> List<u32> {
     every power: Int { term(result, power) == product_term(m, a, 0, b, power) }
   }
 
+  // Each nonzero term of the outer polynomial adds a multiple of the inner one.
+  (outer, inner) = if is_quicker_swapped(a, b) { (b, a) } else { (a, b) }
   var product = List.filled(a.size + b.size, u32(0))
-  for shift, coefficient in reverse a {
+  for shift, coefficient in reverse outer {
     invariant if is_valid {
-      every power: Int { term(product, power) == product_term(m, a, shift, b, power) }
+      every power: Int {
+        term(product, power) == product_term(m, outer, shift, inner, power)
+      }
     }
 
-    @add_multiple(edit product, shift, b, coefficient)
-  }
-
-  without_leading_zeros(product)
-}
-
-// The same, but it's quick if either side has few nonzero terms.
-internal fn PolynomialRing.multiply_either_way(self, a: [u32], b: [u32]) -> List<u32> {
-  spec m = @model()
-  spec is_valid = is_over(m, a) and is_over(m, b)
-  claim if is_valid {
-    every power: Int { term(result, power) == product_term(m, a, 0, b, power) }
-  }
-
-  // With a short side either order is quick, and counting would only slow it down. The costs are
-  // rough, so a close call keeps the caller's order too.
-  if min(a.size, b.size) <= 8 or product_cost(a, b) <= 2 * product_cost(b, a) {
-    return @multiply(a, b)
+    @add_multiple(edit product, shift, inner, coefficient)
   }
 
   prove every power: Int {
@@ -164,16 +151,51 @@ internal fn PolynomialRing.multiply_either_way(self, a: [u32], b: [u32]) -> List
     products_commute(m, a, b, power)
   }
 
-  @multiply(b, a)
+  without_leading_zeros(product)
 }
 
-// How many products of coefficients `multiply` works out.
-fn product_cost(a: [u32], b: [u32]) -> i128 {
-  i128(a.count(coefficient => coefficient != 0)) * b.size
+// With a short side either order is quick, and counting would only slow it down. The costs are
+// rough, so a close call keeps the caller's order too.
+fn is_quicker_swapped(a: [u32], b: [u32]) -> Bool {
+  min(a.size, b.size) > 8 and product_cost(a, b) > 2 * product_cost(b, a)
+}
+
+// How many products of coefficients `multiply` works out in this order.
+fn product_cost(outer: [u32], inner: [u32]) -> i128 {
+  i128(outer.count(coefficient => coefficient != 0)) * inner.size
 }
 
 // Returns the quotient and the remainder.
-internal fn PolynomialRing.divide(self, a: [u32], monic_divisor: [u32]) -> (List<u32>, List<u32>) {
+internal fn PolynomialRing.divide(self, a: [u32], divisor: [u32]) -> (List<u32>, List<u32>) {
+  require not divisor.is_empty()
+
+  spec m = @model()
+  spec is_valid = is_over(m, a) and is_over(m, divisor)
+  claim if is_valid {
+    is_division(m, a, divisor, result.0, result.1) and result.1.size < divisor.size
+  }
+
+  leading = divisor[divisor.size - 1]
+  if leading == 1 { return @divide_by_monic(a, divisor) }
+
+  scale = @arithmetic.inverse(leading)
+  monic_divisor = @scale(divisor, scale)
+  (unscaled, remainder) = @divide_by_monic(a, monic_divisor)
+  quotient = @scale(unscaled, scale)
+  prove every power: Int {
+    if is_valid {
+      product_term(m, quotient, 0, divisor, power)
+        == product_term(m, unscaled, 0, monic_divisor, power)
+    }
+  } by {
+    scale_moves(m, unscaled, quotient, divisor, monic_divisor, scale, 0, power)
+  }
+
+  (quotient, remainder)
+}
+
+// This is long division. Only `divide` needs to call it.
+fn PolynomialRing.divide_by_monic(self, a: [u32], monic_divisor: [u32]) -> (List<u32>, List<u32>) {
   require monic_divisor.last() == 1
 
   spec m = @model()
@@ -201,32 +223,6 @@ internal fn PolynomialRing.divide(self, a: [u32], monic_divisor: [u32]) -> (List
   }
 
   (quotient, without_leading_zeros(rest))
-}
-
-// The same, for a divisor that has any leading coefficient.
-internal fn PolynomialRing.divide_by_any(self, a: [u32], divisor: [u32]) -> (List<u32>, List<u32>) {
-  require not divisor.is_empty()
-
-  spec m = @model()
-  spec is_valid = is_over(m, a) and is_over(m, divisor)
-  claim if is_valid {
-    is_division(m, a, divisor, result.0, result.1) and result.1.size < divisor.size
-  }
-
-  scale = @arithmetic.inverse(divisor[divisor.size - 1])
-  monic_divisor = @scale(divisor, scale)
-  (unscaled, remainder) = @divide(a, monic_divisor)
-  quotient = @scale(unscaled, scale)
-  prove every power: Int {
-    if is_valid {
-      product_term(m, quotient, 0, divisor, power)
-        == product_term(m, unscaled, 0, monic_divisor, power)
-    }
-  } by {
-    scale_moves(m, unscaled, quotient, divisor, monic_divisor, scale, 0, power)
-  }
-
-  (quotient, remainder)
 }
 
 // Adds scale * x^shift times the polynomial.
@@ -288,9 +284,9 @@ internal fn PolynomialRing.inverse_mod(self, a: [u32], modulus: [u32]) -> List<u
 
   // Each remainder is its weight times `a`, give or take a multiple of the modulus.
   var remainder = copy modulus, weight = List<u32>()
-  var next_remainder = @divide_by_any(a, modulus).1, next_weight: List<u32> = [1]
+  var next_remainder = @divide(a, modulus).1, next_weight: List<u32> = [1]
   while not next_remainder.is_empty() {
-    (quotient, rest) = @divide_by_any(remainder, next_remainder)
+    (quotient, rest) = @divide(remainder, next_remainder)
     (remainder, next_remainder) = (next_remainder, rest)
     (weight, next_weight) = (next_weight, @subtract(weight, @multiply(quotient, next_weight)))
   }
