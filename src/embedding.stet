@@ -4,11 +4,11 @@ import ./arithmetic { Arithmetic }
 import ./conjugates { minimal_polynomial }
 import ./digits { to_digits }
 import ./element { DifferentFields, Element }
-import ./factoring { one_factor }
 import ./field { Field }
 import ./field_polynomial { FieldPolynomial }
 import ./polynomial_ring { PolynomialRing }
 import ./primitive { primitive_ring }
+import ./splitting { one_factor }
 
 // A map that keeps sums and products. It's the only way for an element or a polynomial to change
 // fields.

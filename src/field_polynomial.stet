@@ -1,7 +1,7 @@
 // Polynomials whose coefficients are elements of a field.
 
 import ./element { DifferentFields, DivisionByZero, Element }
-import ./factoring { factors_up_to }
+import ./factoring { factors_of, roots_of }
 import ./field { Field }
 import ./polynomial { Polynomial }
 import ./polynomial_model { is_division, product_term, term, value_from }
@@ -296,11 +296,8 @@ pub fn FieldPolynomial.roots(self) -> List<Root> fails ZeroPolynomial {
   }
 
   if @is_zero() { fail ZeroPolynomial {} }
-  roots = factors_up_to(@polynomials(), @monic().values, 1).map(((linear, multiplicity)) => {
-    Root { element: Element.of(@field, linear[0]).negated(), multiplicity }
-  })
-
-  roots.sorted_by(root => root.element.number())
+  roots_of(@polynomials(), @monic().values)
+    .map(((root, multiplicity)) => { Root { element: Element.of(@field, root), multiplicity } })
 }
 
 pub data Factor { polynomial: FieldPolynomial, multiplicity: Int }
@@ -317,10 +314,9 @@ pub fn FieldPolynomial.factors(self) -> (Element, List<Factor>) fails ZeroPolyno
 
   if @is_zero() { fail ZeroPolynomial {} }
   leading = Element.of(@field, @values[@degree()])
-  factors = factors_up_to(@polynomials(), @monic().values, @degree())
-    .map(((values, multiplicity)) => {
-      Factor { polynomial: FieldPolynomial.of(@field, values), multiplicity }
-    })
+  factors = factors_of(@polynomials(), @monic().values).map(((values, multiplicity)) => {
+    Factor { polynomial: FieldPolynomial.of(@field, values), multiplicity }
+  })
 
   // The search for factors isn't proved, and this costs little beside it.
   if multiplied_out(leading, factors) != self { panic("the factors multiply back") }

@@ -2,7 +2,7 @@
 
 import ./arithmetic { Arithmetic }
 import ./digits { from_digits }
-import ./factoring { smallest_factor }
+import ./factoring { lowest_degree_factor }
 import ./field { FieldError }
 import ./integers { Modulus }
 import ./model { Model }
@@ -90,7 +90,7 @@ internal fn checked_ring(prime: Modulus, degree: Int, modulus: Polynomial) -> Ri
   prime_field = Arithmetic.without_tables(Ring.new(prime, 1, 0))
   polynomials = PolynomialRing.new(prime_field)
   monic = polynomials.monic(given)
-  if smallest_factor(polynomials, monic) is some(factor) {
+  if lowest_degree_factor(polynomials, monic) is some(factor) {
     fail :reducible(Factorization {
       prime,
       polynomial: Polynomial.from_residues(given),
