@@ -17,6 +17,8 @@ internal fn lowest_degree_factor(polynomials: PolynomialRing, monic: [u32]) -> L
 
 // Returns each root with its multiplicity, in the order of their numbers.
 internal fn roots_of(polynomials: PolynomialRing, monic: [u32]) -> List<(u32, Int)> {
+  if monic is [constant, _] { return [(polynomials.arithmetic.negate(constant), 1)] }
+
   var walk = DegreeWalk.new(polynomials, monic), roots = walk.take_roots()
   roots.sort()
   roots
@@ -31,16 +33,14 @@ internal fn factors_of(polynomials: PolynomialRing, monic: [u32]) -> List<(List<
   }
 
   while walk.has_room() {
-    product = walk.next_product()
-    if product.size == 1 { continue }
-
-    walk.rest = polynomials.divide(walk.rest, product).0
-    for factor in every_factor(polynomials, product, walk.degree) {
-      found.push((factor, 1 + divide_out(polynomials, edit walk.rest, factor)))
+    for (product, multiplicity) in walk.take_next_degree() {
+      for factor in every_factor(polynomials, product, walk.degree) {
+        found.push((factor, multiplicity))
+      }
     }
   }
 
-  if walk.rest.size > 1 { found.push((walk.rest, 1)) }
+  if walk.rest.size > 1 { found.push((walk.rest, walk.copies)) }
   found.sort_by(((factor, _)) => (factor.size, factor.reversed()))
   found
 }
@@ -48,13 +48,15 @@ internal fn factors_of(polynomials: PolynomialRing, monic: [u32]) -> List<(List<
 // Goes through a polynomial's factors a degree at a time, from the lowest.
 type DegreeWalk {
   polynomials: PolynomialRing,
-  rest: List<u32>,        // What's left of the polynomial.
+  // What's left of the polynomial is the rest, to the power of `copies`.
+  rest: List<u32>,
+  copies: Int,
   degree: Int,            // The last degree that was looked at.
   power_of_x: List<u32>,  // In a field of q elements this is x^(q^degree), modulo the rest.
 }
 
 fn DegreeWalk.new(polynomials: PolynomialRing, monic: [u32]) -> DegreeWalk {
-  DegreeWalk { polynomials, rest: copy monic, degree: 0, power_of_x: [0, 1] }
+  DegreeWalk { polynomials, rest: copy monic, copies: 1, degree: 0, power_of_x: [0, 1] }
 }
 
 // Whether the rest could hold two factors of the next degree. If not, it's irreducible or one.
@@ -69,32 +71,47 @@ fn DegreeWalk.next_product(edit self) -> List<u32> {
   @polynomials.gcd(@rest, @polynomials.subtract(@power_of_x, [0, 1]))
 }
 
-// This is the walk's first step. It takes out the linear factors, and returns their roots with
-// their multiplicities.
-fn DegreeWalk.take_roots(edit self) -> List<(u32, Int)> {
-  arithmetic = @polynomials.arithmetic
-  var roots = List<(u32, Int)>()
-  if @has_room() {
-    product = @next_product()
-    if product.size > 1 { @rest = @polynomials.divide(@rest, product).0 }
-    for root in every_root(@polynomials, product) {
-      roots.push((root, 1 + divide_out(@polynomials, edit @rest, [arithmetic.negate(root), 1])))
+// Moves on a degree, and takes out its factors. Returns each multiplicity that any of them has,
+// with the product of those that have it.
+//
+// One division takes a copy of every factor that's still there, so the number of divisions goes by
+// the highest multiplicity, and not by the number of factors.
+fn DegreeWalk.take_next_degree(edit self) -> List<(List<u32>, Int)> {
+  var found = List<(List<u32>, Int)>(), product = @next_product(), multiplicity = 0
+  while product.size > 1 {
+    (quotient, remainder) = @polynomials.divide(@rest, product)
+    if remainder.is_empty() {
+      multiplicity += @copies
+      @rest = quotient
+      @shorten_rest()
+    } else {
+      still_there = @polynomials.gcd(product, remainder)
+      found.push((@polynomials.divide(product, still_there).0, multiplicity))
+      product = still_there
     }
-  } else if @rest is [constant, _] {
-    roots.push((arithmetic.negate(constant), 1))
-    @rest = [1]
+  }
+
+  found
+}
+
+// A polynomial in x^p, where p is the prime, is the pth power of a shorter one. Working on that one
+// saves most of the divisions when all the factors repeat many times.
+fn DegreeWalk.shorten_rest(edit self) {
+  while @rest.size > 1 and @polynomials.prime_root(@rest) is some(root) {
+    @rest = root
+    @copies *= @polynomials.arithmetic.ring.prime
+  }
+}
+
+// This is the walk's first step. If there's room, it takes out the linear factors, and returns
+// their roots with their multiplicities.
+fn DegreeWalk.take_roots(edit self) -> List<(u32, Int)> {
+  var roots = List<(u32, Int)>()
+  if not @has_room() { return roots }
+
+  for (product, multiplicity) in @take_next_degree() {
+    for root in every_root(@polynomials, product) { roots.push((root, multiplicity)) }
   }
 
   roots
-}
-
-// Divides by the factor for as long as that leaves no remainder, and returns how many times it did.
-fn divide_out(polynomials: PolynomialRing, edit polynomial: List<u32>, factor: [u32]) -> Int {
-  var count = 0
-  loop {
-    (quotient, remainder) = polynomials.divide(polynomial, factor)
-    if not remainder.is_empty() { return count }
-    polynomial = quotient
-    count += 1
-  }
 }

@@ -269,13 +269,14 @@ internal fn PolynomialRing.monic(self, polynomial: [u32]) -> List<u32> {
 // The greatest common divisor, which is monic.
 internal fn PolynomialRing.gcd(self, monic: [u32], other: [u32]) -> List<u32> {
   var divisor = copy monic, rest = copy other
-  while not rest.is_empty() {
-    next = @monic(rest)
+  while rest.size > 1 {
+    next = if rest.last() == 1 { rest } else { @monic(rest) }
     rest = @divide(divisor, next).1
     divisor = next
   }
 
-  divisor
+  // A nonzero constant divides everything, so there's no need for its inverse, which can be slow.
+  if rest.is_empty() { divisor } else { [1] }
 }
 
 // Returns none if `a` shares a factor with the modulus. This is the extended Euclidean algorithm.
@@ -309,6 +310,20 @@ internal fn PolynomialRing.power_mod(
   }
 
   power
+}
+
+// Returns the polynomial whose power by the field's prime is this one, or none if there isn't one.
+// That power raises each term to the prime.
+internal fn PolynomialRing.prime_root(self, polynomial: [u32]) -> List<u32>? {
+  ring = @arithmetic.ring
+  for power, coefficient in polynomial {
+    if coefficient != 0 and power % ring.prime != 0 { return none }
+  }
+
+  List.filled_by(polynomial.size.ceil_div(ring.prime), power => {
+    coefficient = polynomial[power * ring.prime]
+    if coefficient == 0 { 0 } else { @arithmetic.power(coefficient, ring.size / ring.prime) }
+  })
 }
 
 // The monic polynomial that has just these roots.

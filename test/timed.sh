@@ -5,7 +5,7 @@ set -eu
 
 folder=$(mktemp -d)
 trap 'rm -rf "$folder"' EXIT
-for program in large_polynomials sparse_products many_roots; do
+for program in large_polynomials sparse_products many_roots repeated_roots; do
   echo "tests/timed/$program.stet"
   stet build "tests/timed/$program.stet" -o "$folder/$program"
   "$folder/$program"

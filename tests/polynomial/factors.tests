@@ -1,8 +1,9 @@
-import finitefield { Embedding, Factor, Field, FieldPolynomial, ZeroPolynomial }
+import finitefield { Embedding, Factor, Field, FieldPolynomial, Root, ZeroPolynomial }
 import random
 import ../plain_polynomials
 import ../samples {
-  drawn_element, drawn_field, drawn_subfield_degree, field_of_any_size, numbers_of, over,
+  drawn_element, drawn_field, drawn_subfield_degree, field_of_any_size, field_with_drawn_modulus,
+  numbers_of, over, with_drawn_generator,
 }
 
 fn factored(prime: Int, degree: Int, numbers: [Int]) -> Text {
@@ -114,4 +115,31 @@ test "linear factors are found again in each kind of field" {
   }
 
   expect_found_again(field, irreducibles, edit rng)
+}
+
+// Such a polynomial is a power by the prime, or becomes one when some of its factors are taken out.
+test "multiplicities are found at the powers of the prime, and on each side of them" (seed: Int) {
+  var rng = random.new(seed)
+  (prime, degree, top_power) =
+    try rng.choice([(2, 1, 4), (2, 2, 4), (2, 3, 3), (3, 1, 2), (3, 2, 2), (5, 1, 2)])
+  field = with_drawn_generator(field_with_drawn_modulus(prime, degree, edit rng), edit rng)
+  irreducibles = plain_polynomials.irreducibles_below(field, if field.size() <= 3 { 4 } else { 3 })
+  var factors = List<Factor>()
+  for polynomial in irreducibles {
+    if rng.below(irreducibles.size) >= 3 { continue }
+    multiple = prime.pow(1 + rng.below(top_power)) * (1 + rng.below(2))
+    factors.push(Factor { polynomial, multiplicity: multiple + (try rng.choice([0, 0, 0, -1, 1])) })
+  }
+
+  whole = plain_polynomials.multiplied_out(field.generator(), factors)
+  expect whole.factors() == (field.generator(), factors)
+
+  roots = factors.filter(factor => factor.polynomial.degree() == 1).map(factor => {
+    Root {
+      element: factor.polynomial.coefficients()[0].negated(),
+      multiplicity: factor.multiplicity,
+    }
+  })
+
+  expect whole.roots() == roots.sorted_by(root => root.element.number())
 }

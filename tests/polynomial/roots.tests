@@ -41,6 +41,10 @@ test "x^4095 + 1 has every nonzero element of GF(2^12) as a root, once and in or
   expect roots_of(2, 12, [1] + List.filled(4094, 0) + [1]) == List.filled_by(4095, n => (n + 1, 1))
 }
 
+test "x^16320 + 1 has every nonzero element of GF(2^8) as a root, 64 times and in order" {
+  expect roots_of(2, 8, [1] + List.filled(16_319, 0) + [1]) == List.filled_by(255, n => (n + 1, 64))
+}
+
 test "repeated roots are counted when every element is a root" {
   field = Field.new(2, 4)
   repeated = FieldPolynomial.from_roots(field, elements(field, [0, 0, 2, 2, 2]))
