@@ -4,7 +4,7 @@ import ./arithmetic { Arithmetic }
 import ./polynomial_ring { PolynomialRing }
 
 // Returns the conjugates over the subfield of this size, starting with the element itself.
-fn conjugates(arithmetic: Arithmetic, a: u32, subfield_size: Int) -> List<u32> {
+internal fn conjugates(arithmetic: Arithmetic, a: u32, subfield_size: Int) -> List<u32> {
   var found: List<u32> = [a]
   if a == 0 { return found }
 

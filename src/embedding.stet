@@ -1,7 +1,7 @@
 // Maps from a subfield into a field that contains it.
 
 import ./arithmetic { Arithmetic }
-import ./conjugates { minimal_polynomial }
+import ./conjugates { conjugates, minimal_polynomial }
 import ./digits { to_digits }
 import ./element { DifferentFields, Element }
 import ./field { Field }
@@ -46,6 +46,9 @@ pub fn Embedding.new(source: Field, target: Field) -> Embedding fails NotASubfie
     fail NotASubfield { source, target }
   }
 
+  // A prime field has only one map, since its elements are all sums of ones.
+  if source.degree() == 1 { return Embedding.from_basis(source, target, [1]) }
+
   root = image_of_x(source, target)
   var basis = List<u32>(), power: u32 = 1
   for _ in 0..source.degree() {
@@ -54,6 +57,45 @@ pub fn Embedding.new(source: Field, target: Field) -> Embedding fails NotASubfie
   }
 
   Embedding.from_basis(source, target, basis)
+}
+
+// Chooses among the roots of the source's modulus in the target, by the rule on Embedding.new.
+fn image_of_x(source: Field, target: Field) -> u32 {
+  if source.degree() < target.degree() { return smallest_root(source, target.arithmetic()) }
+
+  standard = standard_arithmetic(target)
+  is_standard = target.arithmetic().ring.tail == standard.ring.tail
+  if is_standard { return smallest_root(source, target.arithmetic()) }
+
+  root_by_way_of_standard(source, target, standard)
+}
+
+// A whole Field would take longer to build, for tables that aren't needed.
+fn standard_arithmetic(field: Field) -> Arithmetic {
+  Arithmetic.without_tables(primitive_ring(field.prime(), field.degree()))
+}
+
+fn smallest_root(source: Field, target_arithmetic: Arithmetic) -> u32 {
+  roots_of_modulus(source, target_arithmetic).min() else panic("a modulus has a root")
+}
+
+// Returns the root that has the same image in the standard field as the source's x has. That image
+// is the smallest root there, and the target's map takes the roots here to the ones there.
+fn root_by_way_of_standard(source: Field, target: Field, standard: Arithmetic) -> u32 {
+  polynomials = PolynomialRing.new(standard)
+  image_of_target_x = smallest_root(target, standard)
+  roots_of_modulus(source, target.arithmetic()).min_by(root => {
+    coefficients = to_digits(root, target.prime(), target.degree()).map(digit => u32(digit))
+    polynomials.value(coefficients, image_of_target_x)
+  }) else panic("a modulus has a root")
+}
+
+// The source has to fit inside the target. Any one root's conjugates are all the others.
+fn roots_of_modulus(source: Field, target_arithmetic: Arithmetic) -> List<u32> {
+  // The coefficients are constants, which have the same numbers in both.
+  modulus = source.modulus().coefficients.map(coefficient => u32(coefficient))
+  linear_factor = one_factor(PolynomialRing.new(target_arithmetic), modulus, 1)
+  conjugates(target_arithmetic, target_arithmetic.negate(linear_factor[0]), source.prime())
 }
 
 fn Embedding.from_basis(source: Field, target: Field, basis: [u32]) -> Embedding {
@@ -88,39 +130,6 @@ fn Embedding.eliminate(self, value: u32) -> (u32, u32) {
   }
 
   (origin, rest)
-}
-
-// Chooses among the roots of the source's modulus in the target.
-fn image_of_x(source: Field, target: Field) -> u32 {
-  ring = target.arithmetic().ring
-  roots = roots_of_modulus(source, target.arithmetic())
-  if source.degree() < target.degree() or roots.size == 1 { return roots[0] }
-
-  // A whole Field would take longer to build, for tables that aren't needed.
-  standard = Arithmetic.without_tables(primitive_ring(ring.prime, ring.degree))
-  if standard.ring.tail == ring.tail { return roots[0] }
-
-  // The target's map into the standard field takes these roots to the ones there, and the source's
-  // map takes x to the smallest of those.
-  standard_x = roots_of_modulus(target, standard)[0]
-  polynomials = PolynomialRing.new(standard)
-  roots.min_by(root => {
-    polynomials.value(to_digits(root, ring.prime, ring.degree).map(digit => u32(digit)), standard_x)
-  }) else panic("a modulus has a root")
-}
-
-// Returns them in the order of their numbers. The field has to fit inside the ring.
-fn roots_of_modulus(field: Field, arithmetic: Arithmetic) -> List<u32> {
-  ring = arithmetic.ring
-
-  // The coefficients are constants, which have the same numbers in both.
-  modulus = field.modulus().coefficients.map(coefficient => u32(coefficient))
-  linear_factor = one_factor(PolynomialRing.new(arithmetic), modulus, 1)
-
-  // Raising a root to the prime gives the next.
-  var roots: List<u32> = [ring.negate(linear_factor[0])]
-  for at in 1..field.degree() { roots.push(ring.power(roots[at - 1], ring.prime)) }
-  roots.sorted()
 }
 
 // Returns the element of the target that stands for this element of the source.
