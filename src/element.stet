@@ -185,16 +185,16 @@ pub fn Element.log_base(self, base: Element) -> Int? fails DifferentFields {
     }
   }
 
-  _ = base.value_in(@field)
+  base_value = base.value_in(@field)
   spec m = @field.model()
   spec g = @field.group.generator
-  proof simple_powers(m, g, base.value)
+  proof simple_powers(m, g, base_value)
   if @is_one() { return 0 }
-  if self == base { return 1 }
-  if @is_zero() or base.is_zero() { return none }
+  if @value == base_value { return 1 }
+  if @is_zero() or base_value == 0 { return none }
 
   own_log = logarithms.log(@field.group, @value)
-  base_log = logarithms.log(@field.group, base.value)
+  base_log = logarithms.log(@field.group, base_value)
   proof logs_decide(m, g, own_log, base_log)
   divide_mod(own_log, base_log, @field.arithmetic().period())
 }
@@ -253,5 +253,5 @@ pub fn Element.roots(self, index: Int) -> List<Element> {
 // The monic polynomial over GF(prime) of the lowest degree that has this element as a root.
 // Embedding.minimal_polynomial gives the one over another subfield.
 pub fn Element.minimal_polynomial(self) -> Polynomial {
-  Polynomial.from_residues(minimal_polynomial(@field.arithmetic(), @value, @field.prime()))
+  Polynomial.from_numbers(minimal_polynomial(@field.arithmetic(), @value, @field.prime()))
 }

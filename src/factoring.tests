@@ -3,8 +3,8 @@ import ./arithmetic { Arithmetic }
 import ./ring { Ring }
 
 fn factor_of(prime: Int, monic: [Int]) -> List<Int>? {
-  prime_field = Arithmetic.without_tables(Ring.new(prime, 1, 0))
-  polynomials = PolynomialRing.new(prime_field)
+  integers = Arithmetic.without_tables(Ring.new(prime, 1, 0))
+  polynomials = PolynomialRing.new(integers)
   factor = try lowest_degree_factor(polynomials, monic.map(coefficient => u32(coefficient)))
   factor.map(coefficient => Int(coefficient))
 }

@@ -30,7 +30,7 @@ fn polynomials_over(field: Field) -> PolynomialRing { PolynomialRing.new(field.a
 fn FieldPolynomial.polynomials(self) -> PolynomialRing { polynomials_over(@field) }
 
 // Returns the elements' bare numbers, as long as they're all from this field.
-fn values_in(field: Field, elements: [Element]) -> List<u32> fails DifferentFields {
+fn element_values(field: Field, elements: [Element]) -> List<u32> fails DifferentFields {
   claim fails == elements.any(element => element.field != field)
   claim if succeeds {
     result.size == elements.size
@@ -53,7 +53,7 @@ pub fn FieldPolynomial.new(field: Field, coefficients: [Element]) -> FieldPolyno
     }
   }
 
-  FieldPolynomial.of(field, without_leading_zeros(values_in(field, coefficients)))
+  FieldPolynomial.of(field, without_leading_zeros(element_values(field, coefficients)))
 }
 
 // Reads each of the integer coefficients modulo the field's prime, and not as an element's number.
@@ -74,7 +74,7 @@ pub fn FieldPolynomial.from_roots(field: Field, roots: [Element]) -> FieldPolyno
   claim fails == roots.any(root => root.field != field)
   claim if succeeds { result.field == field }
 
-  FieldPolynomial.of(field, polynomials_over(field).from_roots(values_in(field, roots)))
+  FieldPolynomial.of(field, polynomials_over(field).from_roots(element_values(field, roots)))
 }
 
 // Two points had this x.
@@ -103,8 +103,8 @@ pub fn FieldPolynomial.from_points(field: Field, points: [(Element, Element)]) -
 
   claim if succeeds { result.field == field }
 
-  xs = values_in(field, points.map(point => point.0))
-  ys = values_in(field, points.map(point => point.1))
+  xs = element_values(field, points.map(point => point.0))
+  ys = element_values(field, points.map(point => point.1))
   for at, x in xs {
     if xs[..at].has(x) { fail RepeatedX { x: Element.of(field, x) } }
   }
@@ -135,7 +135,7 @@ pub proof fn equality_goes_by_field_and_coefficients(a: FieldPolynomial, b: Fiel
 }
 
 FieldPolynomial is Shown {
-  fn text(self) -> Text { "{Polynomial.from_residues(@values)}" }
+  fn text(self) -> Text { "{Polynomial.from_numbers(@values)}" }
 }
 
 pub fn FieldPolynomial.plus(self, other: FieldPolynomial) -> FieldPolynomial fails DifferentFields {

@@ -10,11 +10,11 @@ internal type Modulus = Int where 1 <= it <= max_size
 internal fn is_prime(n: Int) -> Bool {
   claim result == (n >= 2 and every divisor in 2..n { n % divisor != 0 })
 
-  n >= 2 and smallest_factor(n) == n
+  n >= 2 and least_divisor(n) == n
 }
 
 // Returns the least divisor of n other than 1, which is always a prime.
-fn smallest_factor(n: Int) -> Int {
+fn least_divisor(n: Int) -> Int {
   require n >= 2
 
   claim 2 <= result <= n and n % result == 0
@@ -67,7 +67,7 @@ internal fn prime_factors(n: Modulus) -> List<Int> {
 
     decreases rest
 
-    factor = smallest_factor(rest)
+    factor = least_divisor(rest)
     prove every divisor in 2..n + 1 {
       if rest % divisor == 0 and divisor % factor != 0 { rest / factor % divisor == 0 }
     } by {

@@ -84,24 +84,24 @@ internal fn checked_ring(prime: Modulus, degree: Int, modulus: Polynomial) -> Ri
   }
 
   given = without_leading_zeros(modulus.coefficients.map(n => u32(n.floor_mod(prime))))
-  if given.size - 1 != degree { fail :wrong_degree(degree, Polynomial.from_residues(given)) }
+  if given.size - 1 != degree { fail :wrong_degree(degree, Polynomial.from_numbers(given)) }
 
   // A constant multiple of a polynomial defines the same field.
-  prime_field = Arithmetic.without_tables(Ring.new(prime, 1, 0))
-  polynomials = PolynomialRing.new(prime_field)
+  integers = Arithmetic.without_tables(Ring.new(prime, 1, 0))
+  polynomials = PolynomialRing.new(integers)
   monic = polynomials.monic(given)
   if lowest_degree_factor(polynomials, monic) is some(factor) {
     fail :reducible(Factorization {
       prime,
-      polynomial: Polynomial.from_residues(given),
-      factor: Polynomial.from_residues(factor),
-      cofactor: Polynomial.from_residues(polynomials.divide(given, factor).0),
+      polynomial: Polynomial.from_numbers(given),
+      factor: Polynomial.from_numbers(factor),
+      cofactor: Polynomial.from_numbers(polynomials.divide(given, factor).0),
     })
   }
 
   tail = from_digits(monic[..degree], prime)
   spec m = Model { prime, degree, tail }
-  prove prime_field.ring.method is :integers and prime_field.ring.size == prime
+  prove integers.ring.method is :integers and integers.ring.size == prime
   prove every place in 0..degree + 1 {
     given[place] == modulus.coefficients[place].floor_mod(prime)
   }

@@ -28,8 +28,9 @@ pub fn Polynomial.from_bits(bits: u64) -> Polynomial {
   Polynomial.new(List.filled_by(bits.bit_width(), place => Int((bits >> place) & 1)))
 }
 
-internal fn Polynomial.from_residues(residues: [u32]) -> Polynomial {
-  Polynomial.new(residues.map(residue => Int(residue)))
+// Takes the package's bare numbers as they are, whichever field they're from.
+internal fn Polynomial.from_numbers(numbers: [u32]) -> Polynomial {
+  Polynomial.new(numbers.map(number => Int(number)))
 }
 
 // The highest power of x, or -1 for the zero polynomial.

@@ -21,8 +21,8 @@ internal type Ring {
   claim @size == @prime.power(@degree)
   claim match @method {
     :integers => @degree == 1
-    :binary(ring) => ring.model() == Model { prime: @prime, degree: @degree, tail: @tail }
-    :odd(ring) => ring.model() == Model { prime: @prime, degree: @degree, tail: @tail }
+    :binary(binary) => binary.model() == Model { prime: @prime, degree: @degree, tail: @tail }
+    :odd(odd) => odd.model() == Model { prime: @prime, degree: @degree, tail: @tail }
   }
 
 internal spec fn Ring.model(self) -> Model { Model { prime: @prime, degree: @degree, tail: @tail } }
@@ -51,8 +51,8 @@ internal fn Ring.add(self, a: u32, b: u32) -> u32 {
       sum = Int(a) + b
       u32(if sum >= @size { sum - @size } else { sum })
     }
-    :binary(ring) => ring.add(a, b)
-    :odd(ring) => ring.add(a, b)
+    :binary(binary) => binary.add(a, b)
+    :odd(odd) => odd.add(a, b)
   }
 }
 
@@ -63,7 +63,7 @@ internal fn Ring.negate(self, a: u32) -> u32 {
   match @method {
     :integers => if a == 0 { 0 } else { u32(@size - a) }
     :binary(_) => a
-    :odd(ring) => ring.negate(a)
+    :odd(odd) => odd.negate(a)
   }
 }
 
@@ -73,8 +73,8 @@ internal fn Ring.multiply(self, a: u32, b: u32) -> u32 {
   proof integer_product(@model(), a, b)
   match @method {
     :integers => multiply_mod(a, b, @size)
-    :binary(ring) => ring.multiply(a, b)
-    :odd(ring) => ring.multiply(a, b)
+    :binary(binary) => binary.multiply(a, b)
+    :odd(odd) => odd.multiply(a, b)
   }
 }
 
@@ -103,7 +103,7 @@ internal fn Ring.inverse(self, a: u32) -> u32 {
 
   inverse = match @method {
     :integers => return inverse_mod(a, @size) else panic("a prime has no factors")
-    :binary(ring) => ring.inverse(a) else panic("a field's modulus has no factors")
+    :binary(binary) => binary.inverse(a) else panic("a field's modulus has no factors")
     :odd(_) => @power(a, @size - 2)
   }
 
