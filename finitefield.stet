@@ -6,10 +6,10 @@ pub module
 import ./src/element
 import ./src/embedding
 import ./src/field
-import ./src/field_laws  // Nothing calls these, but `stet add` only copies what's imported.
 import ./src/field_polynomial
 import ./src/modulus
 import ./src/polynomial
+import ./src/public_laws  // Nothing calls these, but `stet add` only copies what's imported.
 
 pub type Field = field.Field
 pub type Element = element.Element

@@ -53,16 +53,6 @@ pub fn Element.is_one(self) -> Bool { @value == 1 }
 // Elements of different fields are never equal, even if their numbers are.
 Element is Equal
 
-// Other claims compare fields and elements with `==`, so this says what that means to a caller.
-pub proof fn equality_goes_by_prime_modulus_and_generator(a: Element, b: Element) {
-  spec same_field = a.field.prime() == b.field.prime()
-    and a.field.modulus() == b.field.modulus()
-    and a.field.generator().number() == b.field.generator().number()
-
-  claim (a.field == b.field) == same_field
-  claim (a == b) == (same_field and a.number() == b.number())
-}
-
 Element is Shown {
   fn text(self) -> Text { "{@value}" }
 }

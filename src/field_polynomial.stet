@@ -130,10 +130,6 @@ pub fn FieldPolynomial.is_zero(self) -> Bool { @values.is_empty() }
 // Polynomials over different fields are never equal, even if both are zero.
 FieldPolynomial is Equal
 
-pub proof fn equality_goes_by_field_and_coefficients(a: FieldPolynomial, b: FieldPolynomial) {
-  claim (a == b) == (a.field == b.field and a.coefficients() == b.coefficients())
-}
-
 FieldPolynomial is Shown {
   fn text(self) -> Text { "{Polynomial.from_numbers(@values)}" }
 }
@@ -232,15 +228,6 @@ pub fn FieldPolynomial.divided_by(
   if divisor.is_empty() { fail DivisionByZero {} }
   (quotient, remainder) = @polynomials().divide(@values, divisor)
   (FieldPolynomial.of(@field, quotient), FieldPolynomial.of(@field, remainder))
-}
-
-// The same rule, in terms of the calls alone.
-pub proof fn division_is_exact(dividend: FieldPolynomial, divisor: FieldPolynomial) {
-  claim if dividend.divided_by(divisor) returns (quotient, remainder)
-      and quotient.times(divisor) returns product
-      and product.plus(remainder) returns whole {
-    whole == dividend
-  }
 }
 
 // Divides by the leading coefficient, if there is one.

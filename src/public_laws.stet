@@ -1,12 +1,30 @@
-// The laws that products obey, and those of choosing a generator. The first are stated without the
-// model, so they'd expose a slip that it shared with the code.
+// The laws that callers can rely on, where one call's own claims can't state them. They're about
+// equality, products, the choice of a generator and the division of polynomials.
+//
+// The laws of products and division use the calls alone, and not the models, so they'd expose a
+// slip that a model shared with the code.
 
 import ./digits { digits_decide }
 import ./element { Element }
 import ./field { Field }
-import ./polynomial { Polynomial }
+import ./field_polynomial { FieldPolynomial }
 import ./generators { generates, product_is_nonzero }
 import ./laws { product_associates, product_commutes, product_distributes, times_one, times_zero }
+import ./polynomial { Polynomial }
+
+// Other claims compare fields and elements with `==`, so this says what that means to a caller.
+pub proof fn equality_goes_by_prime_modulus_and_generator(a: Element, b: Element) {
+  spec same_field = a.field.prime() == b.field.prime()
+    and a.field.modulus() == b.field.modulus()
+    and a.field.generator().number() == b.field.generator().number()
+
+  claim (a.field == b.field) == same_field
+  claim (a == b) == (same_field and a.number() == b.number())
+}
+
+pub proof fn equality_goes_by_field_and_coefficients(a: FieldPolynomial, b: FieldPolynomial) {
+  claim (a == b) == (a.field == b.field and a.coefficients() == b.coefficients())
+}
 
 pub proof fn one_changes_nothing(a: Element) {
   claim if a.times(a.field.one()) returns product { product == a }
@@ -105,5 +123,13 @@ pub proof fn sums_and_products_ignore_the_generator(
 
   if look_alike {
     digits_decide(a.field.model().tail, c.field.model().tail, a.field.prime(), a.field.degree())
+  }
+}
+
+pub proof fn division_is_exact(dividend: FieldPolynomial, divisor: FieldPolynomial) {
+  claim if dividend.divided_by(divisor) returns (quotient, remainder)
+      and quotient.times(divisor) returns product
+      and product.plus(remainder) returns whole {
+    whole == dividend
   }
 }
