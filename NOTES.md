@@ -28,7 +28,7 @@ None.
   roots, the choice is arbitrary but doesn't vary. The root can depend on the generator, and the
   factor needn't be the first that `factors()` lists.
 - A supplied polynomial is divided by its leading coefficient, so `modulus()` is always monic. It
-  needn't be primitive. If its degree, modulo the prime, isn't the field's, it's refused.
+  needn't be primitive.
 - "The first primitive polynomial" goes by the number that its coefficients make in base prime. For
   a prime field it's x - g instead, where g is the least primitive root. A prime field that's given
   another polynomial is another field, as in any other degree.

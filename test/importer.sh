@@ -15,7 +15,8 @@ for file in $(cd "$package" && ls src/*.stet src/*/*.stet); do
 done
 
 # Each of README.md's examples prints what the comments on its `Console.print` lines say.
-for example in 1 2 3; do
+count=$(grep -c '^```stet' "$package/README.md")
+for example in $(seq "$count"); do
   awk -v wanted="$example" '/^```/ { inside = /stet/ && ++seen == wanted; next } inside' \
     "$package/README.md" > src/main.stet
   sed -n 's|.*Console\.print.*  // ||p' src/main.stet > "$folder/expected"

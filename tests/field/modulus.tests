@@ -21,6 +21,12 @@ test "the field of AES has its own products and generator" {
   expect aes.element(0x53).inverse().number() == 0xca
 }
 
+test "83 has its known log, square root and minimal polynomial in the field of AES" {
+  a = field_modulo(2, 8, 0x11b).element(83)
+  expect a.log() == 48 and (try a.square_root()).power(2) == a
+  expect "{a.minimal_polynomial()}" == "x^8 + x^6 + x^5 + x^4 + x^2 + x + 1"
+}
+
 test "a field without tables has its own generator too" {
   field = Field.new(65_521, 2, Polynomial.new([-17, 0, 1]))
   expect field.generator().number() == 65_533
