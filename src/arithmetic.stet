@@ -2,7 +2,7 @@
 // which field a number came from, so callers only get it through Element and FieldPolynomial.
 
 import ./generators { generates }
-import ./integers { Modulus }
+import ./integers { Modulus, add_mod }
 import ./laws { times_minus_one }
 import ./model { Model }
 import ./ring { Ring }
@@ -32,10 +32,11 @@ internal fn Arithmetic.without_tables(ring: Ring) -> Arithmetic {
 internal fn Arithmetic.add(self, a: u32, b: u32) -> u32 {
   claim if a < @ring.size and b < @ring.size { result == @model().sum(a, b) }
 
-  if @ring.method is :odd(_) and @tables is some(tables) {
-    tables.add(a, b)
-  } else {
-    @ring.add(a, b)
+  // Ring.add is too large to inline, and the first two cases take less time than a call would.
+  match @ring.method {
+    :integers => add_mod(a, b, @ring.size)
+    :binary(binary) => binary.add(a, b)
+    :odd(_) => if @tables is some(tables) { tables.add(a, b) } else { @ring.add(a, b) }
   }
 }
 

@@ -132,6 +132,12 @@ internal fn product_of(factors: [Int]) -> Int {
   product
 }
 
+// Both numbers have to be below the modulus.
+internal fn add_mod(a: u32, b: u32, modulus: Modulus) -> u32 {
+  sum = Int(a) + b
+  u32(if sum >= modulus { sum - modulus } else { sum })
+}
+
 internal fn multiply_mod(a: u32, b: u32, modulus: Modulus) -> u32 {
   claim result == Int(a) * Int(b) % modulus
 

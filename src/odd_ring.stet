@@ -1,7 +1,6 @@
 // Polynomials over GF(p) modulo a fixed one, for an odd p. Each is held as a number whose digits in
 // base p are its coefficients.
 
-import hint
 import ./digits { digit, next_digit, pushed_digit }
 import ./laws { low_power_of_x, terms_of_one, terms_times_x }
 import ./model { Model, negation_at, product_at, same_polynomial, sum_at }
@@ -50,8 +49,6 @@ internal fn OddRing.new(prime: OddPrime, degree: OddDegree, tail: u32) -> OddRin
 internal fn OddRing.add(self, a: u32, b: u32) -> u32 {
   claim result == @model().sum(a, b)
 
-  // With these loops in it, Ring.add would be too large to inline, which slows every other field.
-  hint.no_inline()
   left = @digits(a)
   right = @digits(b)
   sum = @number(place => u64(left[place]) + right[place])

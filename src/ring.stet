@@ -4,7 +4,7 @@
 // x^3 + x + 1 is 0b1011. Nothing here uses a table.
 
 import ./binary_ring { BinaryRing }
-import ./integers { Modulus, inverse_mod, multiply_mod }
+import ./integers { Modulus, add_mod, inverse_mod, multiply_mod }
 import ./laws { constant_times_at, exponents_add, times_minus_one, times_one }
 import ./model { Model }
 import ./odd_ring { OddRing }
@@ -47,10 +47,7 @@ internal fn Ring.add(self, a: u32, b: u32) -> u32 {
   claim if a < @size and b < @size { result == @model().sum(a, b) }
 
   match @method {
-    :integers => {
-      sum = Int(a) + b
-      u32(if sum >= @size { sum - @size } else { sum })
-    }
+    :integers => add_mod(a, b, @size)
     :binary(binary) => binary.add(a, b)
     :odd(odd) => odd.add(a, b)
   }
