@@ -134,8 +134,10 @@ internal fn product_of(factors: [Int]) -> Int {
 
 // Both numbers have to be below the modulus.
 internal fn add_mod(a: u32, b: u32, modulus: Modulus) -> u32 {
-  sum = Int(a) + b
-  u32(if sum >= modulus { sum - modulus } else { sum })
+  // If the sum is below the modulus, the difference wraps around and is the larger. An `if` here
+  // would be a branch that can't be predicted, which halves the speed of products over GF(2).
+  sum = u64(a) + b
+  u32(min(sum, sum -% u64(modulus)))
 }
 
 internal fn multiply_mod(a: u32, b: u32, modulus: Modulus) -> u32 {
